@@ -1,0 +1,313 @@
+// Reads XML with namespaces, and keeps the position of every element and attribute.
+//
+// It reads on past any mistake that leaves the nesting clear, such as a bare ampersand. It doesn't
+// recurse or expand declared entities, so a hostile file can't exhaust the stack or the memory.
+import scan
+import ./encoding
+import ./findings { Findings, Position }
+
+pub data Attribute { value: Text, at: Position }
+
+pub data Element {
+  namespace: Frozen<Text>,
+  name: Text,  // without its prefix
+  tag: Text,   // as it's written
+  at: Position,
+  attributes: Map<Text, Attribute>,
+  text: Text = "",  // the text that's directly inside it
+  children: List<Size> = [],
+}
+
+// The elements are in the order of their start tags, so the root is first. A child is an index.
+pub data Document { elements: List<Element> }
+
+pub fn Element.is_named(self, namespace: Str, name: Str) -> Bool {
+  @name == name and @namespace[..] == namespace
+}
+
+// Trims the value, as the types of all the attributes that EPUB defines require.
+pub fn Element.attribute(self, name: Str) -> Attribute? {
+  found = try @attributes.get(name)
+  Attribute { value: found.value.trim(), at: found.at }
+}
+
+pub fn Document.children_named(self, parent: Size, namespace: Str, name: Str) -> List<Size> {
+  @elements[parent].children.filter(child => @elements[child].is_named(namespace, name))
+}
+
+// A mistake after which there's no telling what the document means.
+type Malformed { at: Position, message: Text }
+
+type Reader {
+  input: scan.Scanner,
+  findings: Findings,
+  elements: List<Element> = [],
+  open: List<Size> = [],  // the elements whose end tags are still to come
+  namespaces: Map<Text, List<Frozen<Text>>> = Map(),  // each prefix's bindings, the innermost last
+  counted_bytes: Size = 0,
+  counted_position: Position = Position {},
+}
+
+const spaces = ascii_set(" \t\n")
+const text_ends = ascii_set("<&")
+
+fn is_name_start(c: Char) -> Bool { c is 'a'..='z' | 'A'..='Z' | '_' or is_wide_name_start(c) }
+
+fn is_wide_name_start(c: Char) -> Bool {
+  c is '\u{c0}'..='\u{d6}' | '\u{d8}'..='\u{f6}' | '\u{f8}'..='\u{2ff}' | '\u{370}'..='\u{37d}'
+    or c is '\u{37f}'..='\u{1fff}' | '\u{200c}'..='\u{200d}' | '\u{2070}'..='\u{218f}'
+    or c is '\u{2c00}'..='\u{2fef}' | '\u{3001}'..='\u{d7ff}' | '\u{f900}'..='\u{fdcf}'
+    or c is '\u{fdf0}'..='\u{fffd}' | '\u{10000}'..='\u{effff}'
+}
+
+fn is_name_char(c: Char) -> Bool {
+  is_name_start(c)
+    or c is '0'..='9' | '-' | '.' | '\u{b7}' | '\u{300}'..='\u{36f}' | '\u{203f}'..='\u{2040}'
+}
+
+// Whether `text` is an XML name with no colon, as an id has to be.
+pub fn is_plain_name(text: Str) -> Bool {
+  text.chars.first() is some(first) and is_name_start(first) and text.chars.all(is_name_char)
+}
+
+// Counts on from the last call, so that a document on one long line still takes linear time.
+fn Reader.position(edit self) -> Position {
+  for c in @input.text_since(@counted_bytes).chars { @counted_position.advance(c) }
+  @counted_bytes = @input.offset()
+  @counted_position
+}
+
+fn Reader.stop(edit self, message: Str) -> never { fail Malformed { at: @position(), message } }
+
+fn Reader.read_name(edit self, what: Str) -> Text {
+  at = @position()
+  name: Text = @input.eat_chars_while(c => c == ':' or is_name_char(c))
+  (first, second) = name.cut(':')
+  if not is_plain_name(first) or (second is some(local) and not is_plain_name(local)) {
+    fail Malformed { at, message: "expected {what}" }
+  }
+
+  name
+}
+
+fn Reader.read_through(edit self, end: Str, opened_at: Position, what: Str) -> Text {
+  inside: Text = @input.eat_until_text(end)
+  if not @input.eat(end) {
+    fail Malformed { at: opened_at, message: "{what} is never closed" }
+  }
+
+  inside
+}
+
+table predefined_entity(name: Str) -> Char? {
+  "amp"  => '&'
+  "lt"   => '<'
+  "gt"   => '>'
+  "quot" => '"'
+  "apos" => '\''
+  else   => none
+}
+
+// Reads "#233" or "#xe9".
+fn numbered_char(reference: Str) -> Char? {
+  number = try reference.strip_prefix("#")
+  code = try if number.strip_prefix("x") is some(hex) {
+    hex.parse_digits(16)
+  } else {
+    number.parse_digits(10)
+  }
+
+  c = try Char.of(try u32.of(code))
+  if encoding.is_xml_char(c) { c } else { none }
+}
+
+// Reads what follows the & at `at`. A faulty reference stands for itself.
+fn Reader.read_reference(edit self, at: Position) -> Text {
+  name: Text = @input.eat_chars_while(c => c == '#' or is_name_char(c))
+  if name.is_empty() or not @input.eat(";") {
+    @findings.error(at, "a & has to be written as &amp;")
+    return "&{name}"
+  }
+
+  if (predefined_entity(name) else numbered_char(name)) is some(c) { return "{c}" }
+  @findings.error(at, "&{name}; isn't one of XML's five entities, or a character that it allows")
+  "&{name};"
+}
+
+fn Reader.read_attribute_value(edit self) -> Text {
+  opened_at = @position()
+  quote: Char = if @input.eat("\"") {
+    '"'
+  } else if @input.eat("'") {
+    '\''
+  } else {
+    @stop("expected a value in quotes")
+  }
+
+  var value = ""
+  loop {
+    at = @position()
+    match @input.next() {
+      none | some('<') => fail Malformed {
+        at: opened_at,
+        message: "this quote isn't closed before the next <",
+      }
+      some(c) if c == quote => return value
+      some('&') => value.add(@read_reference(at))
+      some('\t' | '\n') => value.push(' ')
+      some(c) => value.push_char(c)
+    }
+  }
+}
+
+fn Reader.read_attributes(edit self) -> Map<Text, Attribute> {
+  var attributes = Map<Text, Attribute>()
+  loop {
+    is_spaced = not @input.eat_while(spaces).is_empty()
+    if @input.peek() is '>' | '/' | '?' { return attributes }
+    at = @position()
+    name = @read_name("an attribute or the end of the tag")
+    if not is_spaced {
+      @findings.error(at, "a space is missing before the attribute {name}")
+    }
+
+    @input.skip_while(spaces)
+    if not @input.eat("=") { @stop("expected = after the attribute {name}") }
+    @input.skip_while(spaces)
+    value = @read_attribute_value()
+    if attributes.has(name) {
+      @findings.error(at, "the attribute {name} is given twice")
+    } else {
+      attributes[name] = Attribute { value, at }
+    }
+  }
+}
+
+// Returns the prefix that an attribute declares, which is empty for the default namespace.
+fn declared_prefix(attribute: Str) -> Str? {
+  if attribute == "xmlns" { "" } else { attribute.strip_prefix("xmlns:") }
+}
+
+fn Reader.namespace_of(edit self, prefix: Str, at: Position) -> Frozen<Text> {
+  if @namespaces.get(prefix) is some(bindings) and bindings.last() is some(bound) { return bound }
+  if prefix is not "" | "xml" | "xmlns" {
+    @findings.error(at, "the prefix {prefix}: isn't declared")
+  }
+
+  Frozen.of("")
+}
+
+// Reads what follows the < at `at`.
+fn Reader.read_start_tag(edit self, at: Position) {
+  tag = @read_name("an element's name after <")
+  if @open.is_empty() and not @elements.is_empty() {
+    fail Malformed { at, message: "<{tag}> comes after the end of the root element" }
+  }
+
+  attributes = @read_attributes()
+  for name, attribute in attributes {
+    prefix = declared_prefix(name) else continue
+    @namespaces.get_or_insert(prefix, []).push(Frozen.of(attribute.value))
+  }
+
+  for name, attribute in attributes {
+    if name.cut(':') is (prefix, some(_)) { _ = @namespace_of(prefix, attribute.at) }
+  }
+
+  (prefix, name) = if tag.cut(':') is (before, some(after)) {
+    (before, after)
+  } else {
+    ("", tag[..])
+  }
+
+  namespace = @namespace_of(prefix, at)
+  if @open.last() is some(parent) { @elements[parent].children.push(@elements.size) }
+  @open.push(@elements.size)
+  @elements.push(Element { namespace, name, tag, at, attributes })
+  if @input.eat("/>") { @close_element() } else if not @input.eat(">") { @stop("expected > or />") }
+}
+
+fn Reader.close_element(edit self) {
+  closed = @open.pop() else panic("an element is open")
+  for name, _ in @elements[closed].attributes {
+    if declared_prefix(name) is some(prefix) { _ = @namespaces[prefix].pop() }
+  }
+}
+
+// Reads what follows the </ at `at`.
+fn Reader.read_end_tag(edit self, at: Position) {
+  tag = @read_name("an element's name after </")
+  @input.skip_while(spaces)
+  if not @input.eat(">") { @stop("expected >") }
+  innermost = @open.last() else fail Malformed { at, message: "</{tag}> has no start tag" }
+  element = @elements[innermost]
+  if element.tag != tag {
+    fail Malformed { at, message: "</{tag}> doesn't match <{element.tag}> at {element.at}" }
+  }
+
+  @close_element()
+}
+
+fn Reader.add_text(edit self, text: Str, at: Position) {
+  if @open.last() is some(innermost) {
+    @elements[innermost].text.add(text)
+  } else {
+    @findings.error(at, "there's text outside the root element")
+  }
+}
+
+// Reads one tag, comment, reference or run of text.
+fn Reader.read_piece(edit self) {
+  at = @position()
+  if @input.eat("<!--") {
+    comment = @read_through("-->", at, "this comment")
+    if comment.contains("--") or comment.ends_with("-") {
+      @findings.error(at, "a comment can't contain --")
+    }
+  } else if @input.eat("<![CDATA[") {
+    @add_text(@read_through("]]>", at, "this CDATA section"), at)
+  } else if @input.eat("</") {
+    @read_end_tag(at)
+  } else if @input.eat("<") {
+    @read_start_tag(at)
+  } else if @input.eat("&") {
+    @add_text(@read_reference(at), at)
+  } else if @open.is_empty() and @input.peek_byte() is some(byte) and spaces.has(byte) {
+    @input.skip_while(spaces)
+  } else {
+    text: Text = @input.eat_until_one_of(text_ends)
+    if text.contains("]]>") { @findings.error(at, "]]> has to be written as ]]&gt;") }
+    @add_text(text, at)
+  }
+}
+
+fn Reader.read_document(edit self) {
+  while not @input.is_at_end() { @read_piece() }
+  if @open.last() is some(innermost) {
+    element = @elements[innermost]
+    fail Malformed { at: element.at, message: "<{element.tag}> is never closed" }
+  }
+
+  if @elements.is_empty() { @stop("there's no root element") }
+}
+
+// Returns none, having reported why, if the file's structure can't be made out.
+pub fn parse(file: [u8], edit findings: Findings) -> Document? {
+  decoded = encoding.decode(file, edit findings)
+  var reader = Reader {
+    input: scan.new(decoded.text),
+    findings: replace(edit findings, Findings()),
+  }
+
+  var is_complete = true
+  reader.read_document() catch malformed {
+    reader.findings.error(
+      malformed.at,
+      "{malformed.message}, so this file can't be checked further",
+    )
+    is_complete = false
+  }
+
+  findings = take reader.findings
+  if is_complete { Document { elements: take reader.elements } } else { none }
+}

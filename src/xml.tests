@@ -1,0 +1,84 @@
+fn parsed(source: Str) -> Document {
+  var findings = Findings()
+  document = parse(source, edit findings)
+  expect findings.lines() == []
+  document else panic("a document that isn't read has a finding")
+}
+
+// Returns the findings in a document that can still be read.
+fn slips(source: Str) -> List<Text> {
+  var findings = Findings()
+  expect parse(source, edit findings) is not none
+  findings.lines()
+}
+
+// Returns the one finding in a document that can't be read, without its fixed ending.
+fn refusal(source: Str) -> Text {
+  var findings = Findings()
+  expect parse(source, edit findings) is none
+  [line] = findings.lines() else panic("expected one finding")
+  line.strip_suffix(", so this file can't be checked further") else panic("it has the ending")
+}
+
+test "elements keep their children, text and positions" {
+  elements =
+    parsed("<a>é<b x = '1'\n  y=\" 2\t3 \"/><!-- <c/> -->&lt;<![CDATA[&<]]><c></c ></a>\n").elements
+  expect elements.map(element => "{element.tag} {element.at}") == ["a 1:1", "b 1:5", "c 2:45"]
+  expect elements[0].children == [1, 2] and elements[0].text == "é<&<"
+  expect elements[1].attribute("y")
+    == Attribute { value: "2 3", at: Position { line: 2, column: 3 } }
+  expect elements[1].attribute("z") is none
+}
+
+test "a namespace lasts until the end of the element that declares it" {
+  document =
+    parsed(`<a xmlns="1" xmlns:p="2"><p:b xmlns:p="3"><p:c/></p:b><p:b/><b xmlns=""/><b/></a>`)
+  expect document.elements.map(element => "{element.namespace} {element.name}")
+    == ["1 a", "3 b", "3 c", "2 b", " b", "1 b"]
+  expect document.children_named(0, "2", "b") == [3]
+}
+
+test "escaped text reads back as it was" (text: Text) {
+  allowed = text.char_list().filter(encoding.is_xml_char)
+  escaped =
+    allowed.map(c => if Int(c) % 2 == 0 { "&#{Int(c)};" } else { "&#x{Int(c).hex(1)};" }).join("")
+  expected = allowed.map(c => "{c}").join("")
+  root = parsed("<a b='{escaped}'>{escaped}</a>").elements[0]
+  expect root.text == expected and root.attributes["b"].value == expected
+}
+
+test "reading goes on past a slip that leaves the nesting clear" {
+  expect slips("<a x='R&D' x=''y=''>\n&nbsp; &#0; &#x110000;\n<p:b q:c=''/>]]><!-- -- --></a> z")
+    == [
+      "1:8: error: a & has to be written as &amp;",
+      "1:12: error: the attribute x is given twice",
+      "1:16: error: a space is missing before the attribute y",
+      "2:1: error: &nbsp; isn't one of XML's five entities, or a character that it allows",
+      "2:8: error: &#0; isn't one of XML's five entities, or a character that it allows",
+      "2:13: error: &#x110000; isn't one of XML's five entities, or a character that it allows",
+      "3:1: error: the prefix p: isn't declared",
+      "3:6: error: the prefix q: isn't declared",
+      "3:14: error: ]]> has to be written as ]]&gt;",
+      "3:17: error: a comment can't contain --",
+      "3:33: error: there's text outside the root element",
+    ]
+}
+
+test "broken structure is located" {
+  expect refusal("") == "1:1: error: there's no root element"
+  expect refusal("<a>\n<b></a>") == "2:4: error: </a> doesn't match <b> at 2:1"
+  expect refusal("<a><b/>") == "1:1: error: <a> is never closed"
+  expect refusal("<a/></a>") == "1:5: error: </a> has no start tag"
+  expect refusal("<a/><b/>") == "1:5: error: <b> comes after the end of the root element"
+  expect refusal("<a>1 < 2</a>") == "1:7: error: expected an element's name after <"
+  expect refusal("<a b=c/>") == "1:6: error: expected a value in quotes"
+  expect refusal("<a b/>") == "1:5: error: expected = after the attribute b"
+  expect refusal("<a b='c></a>") == "1:6: error: this quote isn't closed before the next <"
+  expect refusal("<a <b>") == "1:4: error: expected an attribute or the end of the tag"
+  expect refusal("<a / >") == "1:4: error: expected > or />"
+  expect refusal("<a><!-- </a>") == "1:4: error: this comment is never closed"
+}
+
+test "deep nesting needs no stack" {
+  expect parsed("<a>".repeat(20_000) + "</a>".repeat(20_000)).elements.size == 20_000
+}
