@@ -40,6 +40,7 @@ type Malformed { at: Position, message: Text }
 
 type Reader {
   input: scan.Scanner,
+  encoding: encoding.Encoding,
   findings: Findings,
   elements: List<Element> = [],
   open: List<Size> = [],  // the elements whose end tags are still to come
@@ -50,6 +51,7 @@ type Reader {
 
 const spaces = ascii_set(" \t\n")
 const text_ends = ascii_set("<&")
+const doctype_name_ends = ascii_set(" \t\n[>")
 
 fn is_name_start(c: Char) -> Bool { c is 'a'..='z' | 'A'..='Z' | '_' or is_wide_name_start(c) }
 
@@ -256,6 +258,66 @@ fn Reader.add_text(edit self, text: Str, at: Position) {
   }
 }
 
+// Reads what follows the <?xml at `at`.
+fn Reader.read_declaration(edit self, at: Position) {
+  if at != (Position {}) {
+    @findings.error(at, "the XML declaration has to begin the file")
+  }
+
+  attributes = @read_attributes()
+  if not @input.eat("?>") { @stop("expected ?>") }
+  if attributes.get("version")?.value != "1.0" {
+    @findings.error(at, "the XML declaration has to say version=\"1.0\"")
+  }
+
+  declared = attributes.get("encoding") else return
+  actual = @encoding.label
+  if not declared.value.equals_no_case_ascii(actual) {
+    @findings.error(
+      declared.at,
+      "the encoding is declared as \"{declared.value}\", but the file is read as {actual}: EPUB allows UTF-8, or UTF-16 with a byte order mark",
+    )
+  }
+}
+
+// Reads what follows the <? at `at`.
+fn Reader.read_instruction(edit self, at: Position) {
+  if @read_name("a name after <?") == "xml" {
+    @read_declaration(at)
+  } else {
+    _ = @read_through("?>", at, "this processing instruction")
+  }
+}
+
+// Skips what follows the <!DOCTYPE at `at`, including any declarations between [ and ].
+fn Reader.skip_doctype(edit self, at: Position) {
+  if not @elements.is_empty() {
+    @findings.error(at, "a DOCTYPE has to come before the root element")
+  }
+
+  @input.skip_while(spaces)
+  _ = @input.eat_until_one_of(doctype_name_ends)
+  @input.skip_while(spaces)
+  if @input.eat("SYSTEM") or @input.eat("PUBLIC") {
+    @findings.error(at, "EPUB doesn't allow this file's DOCTYPE to name an external DTD")
+  }
+
+  var is_in_brackets = false
+  loop {
+    here = @position()
+    match @input.next() {
+      none => fail Malformed { at, message: "this DOCTYPE is never closed" }
+      some('>') if not is_in_brackets => return
+      some('[') => is_in_brackets = true
+      some(']') => is_in_brackets = false
+      some('"') => _ = @read_through("\"", here, "this quote")
+      some('\'') => _ = @read_through("'", here, "this quote")
+      some('<') => if @input.eat("!--") { _ = @read_through("-->", here, "this comment") }
+      some(_) => {}
+    }
+  }
+}
+
 // Reads one tag, comment, reference or run of text.
 fn Reader.read_piece(edit self) {
   at = @position()
@@ -266,6 +328,10 @@ fn Reader.read_piece(edit self) {
     }
   } else if @input.eat("<![CDATA[") {
     @add_text(@read_through("]]>", at, "this CDATA section"), at)
+  } else if @input.eat("<!DOCTYPE") {
+    @skip_doctype(at)
+  } else if @input.eat("<?") {
+    @read_instruction(at)
   } else if @input.eat("</") {
     @read_end_tag(at)
   } else if @input.eat("<") {
@@ -296,6 +362,7 @@ pub fn parse(file: [u8], edit findings: Findings) -> Document? {
   decoded = encoding.decode(file, edit findings)
   var reader = Reader {
     input: scan.new(decoded.text),
+    encoding: decoded.encoding,
     findings: replace(edit findings, Findings()),
   }
 

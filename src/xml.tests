@@ -82,3 +82,41 @@ test "broken structure is located" {
 test "deep nesting needs no stack" {
   expect parsed("<a>".repeat(20_000) + "</a>".repeat(20_000)).elements.size == 20_000
 }
+
+test "a declaration, a DOCTYPE and processing instructions are passed over" {
+  source = """
+    <?xml version="1.0" encoding="utf-8" standalone="yes"?>
+    <?xml-model href="a>b"?>
+    <!DOCTYPE a [ <!-- it's ]> --> <!ENTITY e "]>"> ]>
+    <a><?note?></a>
+    """
+  expect parsed(source).elements.map(element => "{element.tag} {element.at}") == ["a 4:1"]
+}
+
+test "a prolog that EPUB doesn't allow is reported" {
+  expect slips("\n<?xml version='1.1' encoding='ISO-8859-1'?>\n<!DOCTYPE a SYSTEM 'a.dtd'><a/>")
+    == [
+      "2:1: error: the XML declaration has to begin the file",
+      `2:1: error: the XML declaration has to say version="1.0"`,
+      `2:21: error: the encoding is declared as "ISO-8859-1", but the file is read as UTF-8: EPUB allows UTF-8, or UTF-16 with a byte order mark`,
+      "3:1: error: EPUB doesn't allow this file's DOCTYPE to name an external DTD",
+    ]
+  expect slips("<a/><!DOCTYPE a>") == ["1:5: error: a DOCTYPE has to come before the root element"]
+  expect refusal("<!DOCTYPE a [<a/>") == "1:1: error: this DOCTYPE is never closed"
+}
+
+test "a declared entity is reported, and never expanded" {
+  expect slips("<!DOCTYPE a [<!ENTITY e '&e;&e;'>]>\n<a>&e;</a>")
+    == ["2:4: error: &e; isn't one of XML's five entities, or a character that it allows"]
+}
+
+const sample = `<?xml version="1.0"?><!DOCTYPE a [<!-- c -->]><a xmlns:p='u' p:b="&#xe9;"><p:c/>&lt;é<![CDATA[x]]></a>`
+
+test "a damaged document is either read or refused with an error" (position: u8, new_byte: u8?) {
+  var bytes = copy sample.bytes, findings = Findings()
+  at = Int(position) % bytes.size
+  if new_byte is some(byte) { bytes[at] = byte } else { bytes.truncate(at) }
+  document = parse(bytes, edit findings)
+  expect document is not none or findings.count(:error) > 0
+  expect new_byte is not none or document is none
+}
