@@ -1,0 +1,90 @@
+// The unpacked book's folder. It's only read, and no symbolic link in it is followed.
+import io
+import system
+import unicode
+
+// Why a path isn't a file that would reach a reader.
+pub type Absence =
+  | missing
+  | spelled(actual: Text)
+  | folder
+  | link
+  | special
+  | unreadable(system.FsError)
+
+pub Absence is Shown {
+  fn text(self) -> Text {
+    match self {
+      :missing => "doesn't exist"
+      :spelled(actual) => "doesn't exist, though {actual} does, and names have to match exactly"
+      :folder => "is a folder"
+      :link => "is reached by a symbolic link, which isn't followed"
+      :special => "isn't a regular file"
+      :unreadable(:denied) => "can't be read: permission is denied"
+      :unreadable(reason) => "can't be read ({reason})"
+    }
+  }
+}
+
+// The names in one folder.
+type Listing { names: Set<Text>, by_loose_key: Map<Text, Text> }
+
+pub type Book { folder: io.Folder, listings: Map<Text, Listing> = Map() }
+
+pub fn Book.open(path: Path) -> Book { Book { folder: io.Folder.open_to_read(path) } }
+
+// Some disks take names to be the same if they differ only in case or in how accents are composed.
+fn loose_key(name: Str) -> Text { unicode.nfc(unicode.fold_full(unicode.nfd(name))) }
+
+// Returns how the disk spells `path`, or none if it lists nothing like it.
+fn Book.actual_spelling(edit self, path: Str) -> Text? {
+  var actual = ""
+  for name in path.split('/') {
+    if not @listings.has(actual) {
+      // If a folder can't be listed, opening the file in it tells what's wrong.
+      names = @folder.list_names(actual) catch _ { return none }
+      by_loose_key = Map.of(names, each => (loose_key(each), each))
+      @listings[actual] = Listing { names: Set.of(names), by_loose_key }
+    }
+
+    listing = @listings[actual]
+    found: Text = if listing.names.has(name) {
+      name
+    } else {
+      try listing.by_loose_key.get(loose_key(name))
+    }
+
+    actual = if actual.is_empty() { found } else { "{actual}/{found}" }
+  }
+
+  actual
+}
+
+fn absence_for(reason: system.FsError) -> Absence {
+  match reason {
+    :missing | :not_folder => :missing
+    :is_folder => :folder
+    :link => :link
+    :not_file => :special
+    else => :unreadable(reason)
+  }
+}
+
+// A reading system matches names exactly, so this does too, even on a disk that doesn't.
+fn Book.open_file(edit self, path: Str) -> io.File {
+  name = system.decode_file_name(path.bytes)
+  if @actual_spelling(name) is some(actual) and actual != name { fail Absence.spelled(actual) }
+
+  @folder.open(name) catch e { fail absence_for(e.reason) }
+}
+
+pub fn Book.read(edit self, path: Str) -> List<u8> {
+  file = @open_file(path)
+  file.read_all() catch e { fail absence_for(e.reason) }
+}
+
+// Returns none if `path` is a regular file that can be opened.
+pub fn Book.absence(edit self, path: Str) -> Absence? {
+  _ = @open_file(path) catch absence { return absence }
+  none
+}

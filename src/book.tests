@@ -1,0 +1,36 @@
+import file_details
+import system { FakeDisk }
+
+fn disk() -> FakeDisk {
+  var disk = FakeDisk.new()
+  for path in ["book/text/One.xhtml", "book/cafe\u{301}", "book/locked", "secret"] {
+    disk.files[path] = copy "x".bytes
+  }
+
+  disk
+}
+
+with Fs, Disk, FileInfo, FileControl = disk()
+
+test "a file is found by its exact name" {
+  var book = Book.open("book")
+  expect book.absence("text/One.xhtml") is none and book.read("text/One.xhtml") == "x".bytes
+  expect book.absence("Text/one.xhtml") == :spelled("text/One.xhtml")
+  expect book.absence("caf\u{e9}") == :spelled("cafe\u{301}")
+  expect book.absence(each("two.xhtml", "text/One.xhtml/a")) == :missing
+  expect book.absence("text") == :folder
+}
+
+test "a file that can't be opened doesn't count, and spoils no other" {
+  Fs.denied = ["book/locked"]
+  var book = Book.open("book")
+  expect book.absence("locked") == :unreadable(:denied)
+  expect book.absence("text/One.xhtml") is none
+}
+
+test "a link isn't followed" {
+  file_details.make_symlink("../secret", "book/file")
+  file_details.make_symlink("..", "book/up")
+  var book = Book.open("book")
+  expect book.read(each("file", "up/secret")) fails :link
+}
