@@ -1,0 +1,26 @@
+// The checks that attributes of many elements need. Each reports what's wrong, and returns what can
+// still be used.
+import ./findings { Findings }
+import ./urls
+import ./xml { Attribute, Element }
+
+pub fn required(element: Element, name: Str, edit findings: Findings) -> Attribute? {
+  found = element.attribute(name)
+  if found is some(attribute) and not attribute.value.is_empty() { return attribute }
+  findings.error(found?.at else element.at, "<{element.tag}> needs a value for {name}")
+  none
+}
+
+// Resolves the URL in the attribute `name`, as if it were in the file at `base`.
+pub fn resolve_url(base: Str, name: Str, url: Attribute, edit findings: Findings) -> urls.Target? {
+  target = urls.resolve(base, url.value) catch problem {
+    findings.error(url.at, "{name} \"{url.value}\" {problem.reason}")
+    return none
+  }
+
+  if url.value.has(' ') {
+    findings.error(url.at, "{name} \"{url.value}\" has a space, which a URL has to write as %20")
+  }
+
+  target
+}

@@ -1,0 +1,50 @@
+// Reads META-INF/container.xml, which says where a book's package documents are.
+import ./attributes
+import ./findings { Findings, Position }
+import ./xml
+
+pub const path = "META-INF/container.xml"
+
+const namespace = "urn:oasis:names:tc:opendocument:xmlns:container"
+const package_media_type = "application/oebps-package+xml"
+
+pub data Rootfile { path: Text, at: Position }
+
+fn read_rootfile(element: xml.Element, edit findings: Findings) -> Rootfile? {
+  if element.attribute("media-type")?.value != package_media_type {
+    findings.error(element.at, "<{element.tag}> needs media-type=\"{package_media_type}\"")
+  }
+
+  url = try attributes.required(element, "full-path", edit findings)
+  target = try attributes.resolve_url("", "full-path", url, edit findings)
+  if target.place is :local(found) and target.fragment is none {
+    return Rootfile { path: found, at: url.at }
+  }
+
+  findings.error(url.at, "full-path \"{url.value}\" has to name a file in the book")
+  none
+}
+
+// Returns each package document once. If there are none, an error says why.
+pub fn rootfiles(file: [u8], edit findings: Findings) -> List<Rootfile> {
+  document = xml.parse(file, edit findings) else return []
+  root = document.elements[0]
+  if not root.is_named(namespace, "container") {
+    findings.error(root.at, "the root element has to be <container xmlns=\"{namespace}\">")
+    return []
+  }
+
+  listed = document.children_named(0, namespace, "rootfiles")
+    .flat_map(list => document.children_named(list, namespace, "rootfile"))
+  if listed.is_empty() {
+    findings.error(root.at, "no <rootfile> names a package document")
+  }
+
+  var by_path = Map<Text, Rootfile>()
+  for index in listed {
+    rootfile = read_rootfile(document.elements[index], edit findings) else continue
+    if not by_path.has(rootfile.path) { by_path[rootfile.path] = rootfile }
+  }
+
+  by_path.values()
+}

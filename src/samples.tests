@@ -1,0 +1,37 @@
+// Builds the files that tests check.
+
+pub fn rootfile(path: Str) -> Text {
+  "<rootfile full-path='{path}' media-type='application/oebps-package+xml'/>"
+}
+
+// The rootfiles begin on line 2.
+pub fn container_of(rootfiles: [Text]) -> Text {
+  """
+    <container version="1.0" xmlns="urn:oasis:names:tc:opendocument:xmlns:container"><rootfiles>
+    {rootfiles.join("\n")}
+    </rootfiles></container>
+    """
+}
+
+// A package document with no faults, if nav.xhtml is beside it. Whatever is added to a section
+// begins on line 3 for the metadata, and if that's one line, on 5 for the manifest and 7 for the
+// spine.
+pub fn package_with(metadata: Str = "", manifest: Str = "", spine: Str = "") -> Text {
+  """
+    <package xmlns="http://www.idpf.org/2007/opf" version="3.0" unique-identifier="uid">
+    <metadata xmlns:dc="http://purl.org/dc/elements/1.1/">{least_metadata}
+    {metadata}
+    </metadata><manifest>{nav_item}
+    {manifest}
+    </manifest><spine><itemref idref="nav"/>
+    {spine}
+    </spine></package>
+    """
+}
+
+const least_metadata: Text = `<dc:identifier id="uid">urn:isbn:9780000000002</dc:identifier>`
+  + `<dc:title id="title">Tides</dc:title><dc:language>en</dc:language>`
+  + `<meta property="dcterms:modified">2024-02-29T12:00:00Z</meta>`
+
+const nav_item =
+  `<item id="nav" href="nav.xhtml" media-type="application/xhtml+xml" properties="nav"/>`
