@@ -2,12 +2,12 @@
 import ./book { Book }
 import ./container
 import ./findings { Findings, Position }
+import ./opf
 import ./report { FileReport, Report }
-import ./xml
 
 pub fn check_package(path: Str, file: [u8]) -> FileReport {
   var findings = Findings()
-  _ = xml.parse(file, edit findings)
+  _ = opf.read(path, file, edit findings)
   FileReport { path, findings }
 }
 

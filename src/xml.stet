@@ -25,6 +25,10 @@ pub fn Element.is_named(self, namespace: Str, name: Str) -> Bool {
   @name == name and @namespace[..] == namespace
 }
 
+pub fn Element.is_one_of(self, namespace: Str, names: [Text]) -> Bool {
+  names.any(name => @is_named(namespace, name))
+}
+
 // Trims the value, as the types of all the attributes that EPUB defines require.
 pub fn Element.attribute(self, name: Str) -> Attribute? {
   found = try @attributes.get(name)

@@ -1,0 +1,97 @@
+// A package document's root, its sections and its ids.
+import ./attributes
+import ./findings { Findings }
+import ./xml { Element }
+
+pub const namespace = "http://www.idpf.org/2007/opf"
+
+// `ids` gives the first element that has each id.
+pub data Package { path: Text, document: xml.Document, ids: Map<Text, Size> }
+
+const required_sections: List<Text> = ["metadata", "manifest", "spine"]
+const optional_sections: List<Text> = ["guide", "bindings", "collection"]
+
+fn index_ids(elements: [Element], edit findings: Findings) -> Map<Text, Size> {
+  var ids = Map<Text, Size>()
+  for index, element in elements {
+    id = element.attribute("id") else continue
+    if not xml.is_plain_name(id.value) {
+      findings.error(id.at, "id \"{id.value}\" isn't a valid XML name")
+    }
+
+    if ids.get(id.value) is some(first) {
+      findings.error(id.at, "id \"{id.value}\" is already used at {elements[first].at}")
+    } else {
+      ids[id.value] = index
+    }
+  }
+
+  ids
+}
+
+fn check_sections(document: xml.Document, edit findings: Findings) {
+  root = document.elements[0]
+  var seen = List<Text>()
+  for index in root.children {
+    section = document.elements[index]
+    if section.is_one_of(namespace, optional_sections) { continue }
+    if not section.is_one_of(namespace, required_sections) {
+      findings.error(section.at, "<{section.tag}> doesn't belong in <package>")
+    } else if seen.has(section.name) {
+      findings.error(section.at, "a package can have only one <{section.name}>")
+    } else {
+      seen.push(section.name)
+    }
+  }
+
+  for name in required_sections {
+    if not seen.has(name) { findings.error(root.at, "the package has no <{name}>") }
+  }
+
+  if seen != required_sections.filter(name => seen.has(name)) {
+    findings.error(root.at, "the order has to be <metadata>, <manifest>, <spine>")
+  }
+}
+
+// Returns none, having reported why, if the file can't be read as a package document.
+pub fn read(path: Str, file: [u8], edit findings: Findings) -> Package? {
+  document = try xml.parse(file, edit findings)
+  root = document.elements[0]
+  if not root.is_named(namespace, "package") {
+    findings.error(root.at, "the root element has to be <package xmlns=\"{namespace}\">")
+    return none
+  }
+
+  if attributes.required(root, "version", edit findings) is some(version)
+      and version.value != "3.0" {
+    findings.error(version.at, "version is \"{version.value}\", but EPUB 3.3 needs \"3.0\"")
+  }
+
+  check_sections(document, edit findings)
+  ids = index_ids(document.elements, edit findings)
+  Package { path, document, ids }
+}
+
+pub fn Package.element(self, index: Size) -> read Element { @document.elements[index] }
+
+// There should be one, but any others are checked too.
+pub fn Package.sections(self, name: Str) -> List<Size> {
+  @document.children_named(0, namespace, name)
+}
+
+// Returns the elements in the section `section`, and reports any that aren't called `name`.
+pub fn Package.entries(self, section: Str, name: Str, edit findings: Findings) -> List<Size> {
+  var entries = List<Size>()
+  for parent in @sections(section) {
+    for child in @element(parent).children {
+      element = @element(child)
+      if element.is_named(namespace, name) {
+        entries.push(child)
+      } else {
+        findings.error(element.at, "<{element.tag}> doesn't belong in <{section}>")
+      }
+    }
+  }
+
+  entries
+}

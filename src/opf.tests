@@ -1,0 +1,42 @@
+import ./samples { package_with }
+
+fn faults(source: Str) -> List<Text> {
+  var findings = Findings()
+  _ = read("EPUB/package.opf", source, edit findings)
+  findings.lines()
+}
+
+test "the root has to be an EPUB 3 package" {
+  expect faults(package_with()) == []
+  expect faults(package_with().replace(`"3.0"`, `"2.0"`))
+    == [`1:47: error: version is "2.0", but EPUB 3.3 needs "3.0"`]
+  expect faults("<package version='3.0'/>")
+    == [`1:1: error: the root element has to be <package xmlns="http://www.idpf.org/2007/opf">`]
+}
+
+test "the sections come once each, in order, under any prefix" {
+  source = """
+    <o:package xmlns:o="http://www.idpf.org/2007/opf" version="3.0">
+    <o:spine/><o:manifest/><o:guide/>
+    <o:spine/>
+    <metadata/></o:package>
+    """
+  expect faults(source) == [
+    "1:1: error: the package has no <metadata>",
+    "1:1: error: the order has to be <metadata>, <manifest>, <spine>",
+    "3:1: error: a package can have only one <spine>",
+    "4:1: error: <metadata> doesn't belong in <package>",
+  ]
+}
+
+test "an id is a name that nothing else in the document has" {
+  expect faults(package_with(metadata: "<a id='é-1'/><a id='1'/>", spine: "<a id=' é-1 '/>"))
+    == [`3:17: error: id "1" isn't a valid XML name`, `7:4: error: id "é-1" is already used at 3:1`]
+}
+
+test "a stray element in a section is reported and left out" {
+  var findings = Findings()
+  package = read("a.opf", package_with(spine: "<itemRef/>"), edit findings) else panic("it's read")
+  expect package.entries("spine", "itemref", edit findings).size == 1
+  expect findings.lines() == ["7:1: error: <itemRef> doesn't belong in <spine>"]
+}
