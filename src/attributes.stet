@@ -24,3 +24,13 @@ pub fn resolve_url(base: Str, name: Str, url: Attribute, edit findings: Findings
 
   target
 }
+
+// A misspelled attribute, such as fallbak, would otherwise drop a link without a word. Prefixed
+// attributes belong to other vocabularies, and are let through.
+pub fn allow_only(element: Element, names: [Str], edit findings: Findings) {
+  for name, attribute in element.attributes {
+    if not (names.has(name) or name == "xmlns" or name.has(':')) {
+      findings.error(attribute.at, "<{element.tag}> has no attribute called {name}")
+    }
+  }
+}

@@ -1,13 +1,16 @@
 // Runs every check on a book.
-import ./book { Book }
+import ./book { Absence, Book }
 import ./container
 import ./findings { Findings, Position }
+import ./manifest
 import ./opf
 import ./report { FileReport, Report }
 
-pub fn check_package(path: Str, file: [u8]) -> FileReport {
+// `absence_of` says why a path isn't a readable file in the book, or returns none if it is one.
+pub fn check_package(path: Str, file: [u8], absence_of: fn(Str) -> Absence?) -> FileReport {
   var findings = Findings()
-  _ = opf.read(path, file, edit findings)
+  package = opf.read(path, file, edit findings) else return FileReport { path, findings }
+  _ = manifest.read(package, absence_of, edit findings)
   FileReport { path, findings }
 }
 
@@ -24,7 +27,7 @@ pub fn check_book(edit book: Book) -> Report {
       continue
     }
 
-    packages.push(check_package(rootfile.path, file))
+    packages.push(check_package(rootfile.path, file, path => book.absence(path)))
   }
 
   packages.insert(0, FileReport { path: container.path, findings })

@@ -1,4 +1,17 @@
 // Builds the files that tests check.
+import ./checker
+import ./report { FileReport }
+
+// Checks a package document in a book that has every file but those with "gone" in their names.
+pub fn checked(source: Str) -> FileReport {
+  checker.check_package("EPUB/package.opf", source, path => if path.contains("gone") {
+    :missing
+  } else {
+    none
+  })
+}
+
+pub fn faults(source: Str) -> List<Text> { checked(source).findings.lines() }
 
 pub fn rootfile(path: Str) -> Text {
   "<rootfile full-path='{path}' media-type='application/oebps-package+xml'/>"

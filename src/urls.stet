@@ -5,6 +5,15 @@
 
 pub type Place = local(path: Text) | remote(url: Text)
 
+pub Place is Shown {
+  fn text(self) -> Text {
+    match self {
+      :local(path) => path
+      :remote(url) => url
+    }
+  }
+}
+
 pub data Target { place: Place, fragment: Text? = none }
 
 pub table Problem | reason: Str {

@@ -1,0 +1,44 @@
+import ./samples { faults, package_with }
+
+fn item_faults(items: [Str]) -> List<Text> { faults(package_with(manifest: items.join("\n"))) }
+
+test "an item needs an id, an href and a media type, and nothing unknown" {
+  expect item_faults(["<item href='' fallbak='nav'/>", "<item id='a' href='a' media-type='png'/>"])
+    == [
+      "5:1: error: <item> needs a value for id",
+      "5:1: error: <item> needs a value for media-type",
+      "5:7: error: <item> needs a value for href",
+      "5:15: error: <item> has no attribute called fallbak",
+      `6:23: error: media-type "png" isn't of the form type/subtype`,
+    ]
+}
+
+test "an href names one whole file that's in the book, and that no other item names" {
+  hrefs = [
+    "gone.css", "../../a.css", "a.css#b", "a b.css", "./a%20b.css", "package.opf", "../mimetype",
+    "../META-INF/a",
+  ]
+  items =
+    List.filled_by(hrefs.size, at => "<item href='{hrefs[at]}' id='i{at}' media-type='text/css'/>")
+  expect faults(package_with(manifest: items.join("\n"))) == [
+    "5:7: error: the file EPUB/gone.css doesn't exist",
+    `6:7: error: href "../../a.css" leads out of the book's folder`,
+    `7:7: error: href "a.css#b" has a fragment, but an item is a whole file`,
+    `8:7: error: href "a b.css" has a space, which a URL has to write as %20`,
+    "9:1: error: EPUB/a b.css is already listed at 8:1",
+    "10:7: error: the manifest can't list EPUB/package.opf, which is part of the packaging",
+    "11:7: error: the manifest can't list mimetype, which is part of the packaging",
+    "12:7: error: the manifest can't list META-INF/a, which is part of the packaging",
+  ]
+}
+
+test "only audio, video and fonts are remote without a warning" {
+  expect item_faults([
+    "<item href='https://example.org/a' id='a' media-type='Audio/MP4; codecs=aac'/>",
+    "<item href='https://example.org/b' id='b' media-type='application/font-woff'/>",
+    "<item href='https://example.org/c' id='c' media-type='image/png'/>",
+  ])
+    == [
+      "7:7: warning: https://example.org/c is remote, which is only for audio, video, fonts and what scripts fetch",
+    ]
+}
