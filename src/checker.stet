@@ -1,17 +1,20 @@
 // Runs every check on a book.
 import ./book { Absence, Book }
 import ./container
+import ./fallbacks
 import ./findings { Findings, Position }
+import ./links { Links }
 import ./manifest
 import ./opf
 import ./report { FileReport, Report }
 
 // `absence_of` says why a path isn't a readable file in the book, or returns none if it is one.
 pub fn check_package(path: Str, file: [u8], absence_of: fn(Str) -> Absence?) -> FileReport {
-  var findings = Findings()
+  var findings = Findings(), links = Links()
   package = opf.read(path, file, edit findings) else return FileReport { path, findings }
-  _ = manifest.read(package, absence_of, edit findings)
-  FileReport { path, findings }
+  items = manifest.read(package, absence_of, edit findings)
+  _ = fallbacks.follow(package, items, edit links, edit findings)
+  FileReport { path, findings, links }
 }
 
 pub fn check_book(edit book: Book) -> Report {

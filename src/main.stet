@@ -1,4 +1,4 @@
-// opfcheck BOOK
+// opfcheck [--quiet] BOOK
 //
 // Checks the package document of the EPUB 3.3 book that's unpacked in the folder BOOK.
 import cli
@@ -9,9 +9,10 @@ import ./checker
 // Checks the package document of an unpacked EPUB 3.3 book.
 data Options {
   book: cli.File,  // the folder that holds META-INF
+  quiet: Bool,     // print only the faults, and not the resolved links
 }
 
-Options is cli.Cli { book as "BOOK" }
+Options is cli.Cli { book as "BOOK", quiet as "-q --quiet" }
 
 fn main() -> u8 {
   options = cli.read<Options>("opfcheck") catch e { return cli.report(e) }
@@ -21,6 +22,9 @@ fn main() -> u8 {
   }
 
   report = checker.check_book(edit book)
-  io.write_stdout(report.text()) catch e { return io.report(3, "opfcheck: output was lost: {e}") }
+  io.write_stdout(report.text(shows_links: not options.quiet)) catch e {
+    return io.report(3, "opfcheck: output was lost: {e}")
+  }
+
   if report.passes() { 0 } else { 1 }
 }

@@ -22,7 +22,7 @@ fn with_book(scene: fn()) {
 
 fn expect_errors(errors: [Text]) {
   count = errors.size.with_noun("error", "errors")
-  expect run_command("book")
+  expect run_command("--quiet book")
     == CommandResult { exit_code: 1, stdout: "{errors.join("\n")}\nFailed: {count}, 0 warnings\n" }
 }
 

@@ -4,7 +4,7 @@ import ./book { Absence }
 import ./findings { Findings }
 import ./opf { Package }
 import ./urls { Place }
-import ./xml { Element }
+import ./xml { Attribute, Element }
 
 pub data Item {
   element: Size,
@@ -115,4 +115,36 @@ pub fn read(
   }
 
   Manifest { items, by_id, by_place }
+}
+
+// Returns the item that the attribute `name` refers to, or reports that there's none.
+pub fn Manifest.find(
+  self,
+  package: Package,
+  name: Str,
+  reference: Attribute,
+  edit findings: Findings,
+) -> Size? {
+  if @by_id.get(reference.value) is some(item) { return item }
+  var message = "{name} \"{reference.value}\" names no manifest item"
+  if package.ids.get(reference.value) is some(other) {
+    message.add(
+      ": that's the id of the <{package.element(other).tag}> at {package.element(other).at}"
+    )
+  }
+
+  findings.error(reference.at, message)
+  none
+}
+
+pub fn Item.label(self) -> Text {
+  id: Str = if @id.is_empty() { "(no id)" } else { @id }
+  place = @place else return "{id} ({@media_type}, no file)"
+  note = if place is :local(_) and not @is_in_book { ", unavailable" } else { "" }
+  "{id} ({@media_type}, {place}{note})"
+}
+
+// Describes what `find` returned for `reference`.
+pub fn Manifest.label_of(self, found: Size?, reference: Attribute) -> Text {
+  if found is some(item) { @items[item].label() } else { "{reference.value} (no such item)" }
 }

@@ -95,3 +95,13 @@ pub fn Package.entries(self, section: Str, name: Str, edit findings: Findings) -
 
   entries
 }
+
+// Every member of a cycle has an id, since another member names it.
+pub fn Package.report_cycle(self, kind: Str, members: [Size], edit findings: Findings) {
+  elements = members.map(member => @element(member))
+  ids = elements.map(
+    element => (element.attribute("id") else panic("it was found by its id")).value
+  )
+  steps = List.filled_by(ids.size, at => "{ids[at]} ({elements[at].at})")
+  findings.error(elements[0].at, "{kind} cycle: {steps.join(" -> ")} -> {ids[0]}")
+}

@@ -1,8 +1,9 @@
 // What the checker prints, and its verdict.
 import printf
 import ./findings { Findings, Severity }
+import ./links { Kind, Links }
 
-pub data FileReport { path: Text, findings: Findings }
+pub data FileReport { path: Text, findings: Findings, links: Links = Links() }
 
 pub data Report { files: List<FileReport> }
 
@@ -18,8 +19,23 @@ fn Report.summary(self) -> Text {
   "{if @passes() { "Passed" } else { "Failed" }}: {errors}, {warnings}"
 }
 
-pub fn Report.text(self) -> Text {
+fn FileReport.link_lines(self) -> List<Text> {
   var lines = List<Text>()
+  for kind in Kind.all {
+    links = @links.of_kind(kind)
+    if links.is_empty() { continue }
+    lines.push("{kind.heading} in {@path}")
+    lines.append(links.map(link => "  {link}"))
+    lines.push("")
+  }
+
+  lines
+}
+
+// The findings come after the links, so that they're what's left on the screen.
+pub fn Report.text(self, shows_links: Bool) -> Text {
+  var lines = List<Text>()
+  if shows_links { lines = @files.flat_map(file => file.link_lines()) }
   for file in @files {
     lines.append(file.findings.lines().map(line => "{file.path}:{line}"))
   }

@@ -48,3 +48,9 @@ const least_metadata: Text = `<dc:identifier id="uid">urn:isbn:9780000000002</dc
 
 const nav_item =
   `<item id="nav" href="nav.xhtml" media-type="application/xhtml+xml" properties="nav"/>`
+
+// The item's href is its id. Its `fallback`, if it has one, is at column 7.
+pub fn item(id: Str, media_type: Str, fallback: Str = "") -> Text {
+  link: Text = if fallback.is_empty() { "" } else { "fallback='{fallback}' " }
+  "<item {link}id='{id}' href='{id}' media-type='{media_type}'/>"
+}

@@ -1,0 +1,15 @@
+// The links that the checks resolved in one package document, as they're shown.
+
+pub table Kind | heading: Str {
+  fallback     | "Fallbacks"
+}
+
+pub type Links { lines: Map<Kind, List<Text>> = Map() }
+
+pub fn Links.new() -> Links { Links {} }
+
+pub fn Links.add(edit self, kind: Kind, from: Str, to: Str) {
+  @lines.get_or_insert(kind, []).push("{from} -> {to}")
+}
+
+pub fn Links.of_kind(self, kind: Kind) -> List<Text> { @lines.get(kind) else [] }
