@@ -34,3 +34,9 @@ pub fn allow_only(element: Element, names: [Str], edit findings: Findings) {
     }
   }
 }
+
+pub fn check_choice(element: Element, name: Str, choices: [Str], edit findings: Findings) {
+  if element.attribute(name) is some(given) and not choices.has(given.value) {
+    findings.error(given.at, "{name} is \"{given.value}\", but has to be {choices.join(" or ")}")
+  }
+}

@@ -7,13 +7,15 @@ import ./links { Links }
 import ./manifest
 import ./opf
 import ./report { FileReport, Report }
+import ./spine
 
 // `absence_of` says why a path isn't a readable file in the book, or returns none if it is one.
 pub fn check_package(path: Str, file: [u8], absence_of: fn(Str) -> Absence?) -> FileReport {
   var findings = Findings(), links = Links()
   package = opf.read(path, file, edit findings) else return FileReport { path, findings }
   items = manifest.read(package, absence_of, edit findings)
-  _ = fallbacks.follow(package, items, edit links, edit findings)
+  chains = fallbacks.follow(package, items, edit links, edit findings)
+  spine.check(package, items, chains, edit links, edit findings)
   FileReport { path, findings, links }
 }
 

@@ -1,6 +1,7 @@
 // The links that the checks resolved in one package document, as they're shown.
 
 pub table Kind | heading: Str {
+  spine        | "Reading order"
   fallback     | "Fallbacks"
 }
 

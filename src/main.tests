@@ -28,7 +28,10 @@ fn expect_errors(errors: [Text]) {
 
 test "a faultless book passes" with scenarios {
   with_book(() => {
-    expect run_command("book") == CommandResult { stdout: "Passed: 0 errors, 0 warnings\n" }
+    links = "Reading order in EPUB/package.opf\n  1. nav -> EPUB/nav.xhtml\n\n"
+    verdict = "Passed: 0 errors, 0 warnings\n"
+    expect run_command("book") == CommandResult { stdout: "{links}{verdict}" }
+    expect run_command("-q book") == CommandResult { stdout: verdict }
   })
 }
 

@@ -1,0 +1,79 @@
+// The reading order, and whether a reader can be shown each entry in it.
+import ./attributes
+import ./chains { Chains }
+import ./findings { Findings, Position }
+import ./links { Links }
+import ./manifest { Item, Manifest }
+import ./opf { Package }
+
+// Returns, for each item, the first existing content document along its fallback chain.
+fn documents_shown(items: [Item], fallbacks: Chains) -> List<Size?> {
+  fallbacks.first_goals(items.map(item => item.is_in_book and item.is_content_document()))
+}
+
+fn why_unreadable(item: Item, has_fallback: Bool) -> Text {
+  reason = if item.is_content_document() {
+    "its file isn't in the book"
+  } else {
+    "it isn't XHTML or SVG"
+  }
+
+  rest = if has_fallback {
+    "no fallback along its chain is an existing XHTML or SVG document"
+  } else {
+    "it has no fallback"
+  }
+
+  "spine entry \"{item.id}\" is unreadable: {reason}, and {rest}"
+}
+
+fn describe_entry(items: [Item], entry: Size, shown: Size?) -> Text {
+  document = shown else return "unreadable"
+  place = items[document].place else panic("an item that's in the book has a place")
+  if document == entry { "{place}" } else { "{place} (by fallback)" }
+}
+
+pub fn check(
+  package: Package,
+  manifest: Manifest,
+  fallbacks: Chains,
+  edit links: Links,
+  edit findings: Findings,
+) {
+  shown = documents_shown(manifest.items, fallbacks)
+  var first_uses = Map<Size, Position>(), has_linear_entry = false
+  for number, index in package.entries("spine", "itemref", edit findings) {
+    element = package.element(index)
+    attributes.allow_only(element, ["id", "idref", "linear", "properties"], edit findings)
+    attributes.check_choice(element, "linear", ["yes", "no"], edit findings)
+    is_linear = element.attribute("linear")?.value != "no"
+    if is_linear { has_linear_entry = true }
+
+    idref = attributes.required(element, "idref", edit findings)
+    label =
+      "{number + 1}. {idref?.value else "(no idref)"}{if is_linear { "" } else { " (not linear)" }}"
+    if idref is some(reference)
+        and manifest.find(package, "idref", reference, edit findings) is some(entry) {
+      item = manifest.items[entry]
+      links.add(:spine, label, describe_entry(manifest.items, entry, shown[entry]))
+      if shown[entry] is none {
+        findings.error(
+          element.at,
+          why_unreadable(item, package.element(item.element).attributes.has("fallback")),
+        )
+      }
+
+      if first_uses.get(entry) is some(first) {
+        findings.error(element.at, "\"{item.id}\" is already in the spine at {first}")
+      } else {
+        first_uses[entry] = element.at
+      }
+    } else {
+      links.add(:spine, label, "no such item")
+    }
+  }
+
+  if not has_linear_entry and package.sections("spine").first() is some(spine) {
+    findings.error(package.element(spine).at, "the spine needs at least one linear <itemref>")
+  }
+}

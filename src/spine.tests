@@ -1,0 +1,61 @@
+import ./samples { checked, faults, item, package_with }
+
+const xhtml = "application/xhtml+xml"
+
+fn itemrefs(ids: [Str]) -> Text { ids.map(id => "<itemref idref='{id}'/>").join("\n") }
+
+test "an entry is shown as the first existing content document along its chain" {
+  items = [
+    item("photo", "image/png", "gone"),
+    item("gone", xhtml, "drawing"),
+    item("drawing", "Image/SVG+xml; charset=utf-8", "nav"),
+  ]
+  source = package_with(
+    manifest: items.join(""),
+    spine: "<itemref idref='photo'/><itemref idref='drawing' linear='no'/>",
+  )
+  expect checked(source).links.of_kind(:spine) == [
+    "1. nav -> EPUB/nav.xhtml",
+    "2. photo -> EPUB/drawing (by fallback)",
+    "3. drawing (not linear) -> EPUB/drawing",
+  ]
+  expect faults(source) == ["5:106: error: the file EPUB/gone doesn't exist"]
+}
+
+test "an unreadable entry says why" {
+  items = [
+    item("gone", xhtml),
+    item("page.xhtml", "text/html"),
+    item("photo", "image/png", "far"),
+    "<item href='https://example.org/a' id='far' media-type='{xhtml}'/>",
+  ]
+  source = package_with(manifest: items.join("\n"), spine: itemrefs([
+    "gone", "page.xhtml", "photo", "lost",
+  ]))
+  expect faults(source) == [
+    "5:17: error: the file EPUB/gone doesn't exist",
+    "8:7: warning: https://example.org/a is remote, which is only for audio, video, fonts and what scripts fetch",
+    `10:1: error: spine entry "gone" is unreadable: its file isn't in the book, and it has no fallback`,
+    `11:1: error: spine entry "page.xhtml" is unreadable: it isn't XHTML or SVG, and it has no fallback`,
+    `12:1: error: spine entry "photo" is unreadable: it isn't XHTML or SVG, and no fallback along its chain is an existing XHTML or SVG document`,
+    `13:10: error: idref "lost" names no manifest item`,
+  ]
+  expect checked(source).links.of_kind(:spine)[3..]
+    == ["4. photo -> unreadable", "5. lost -> no such item"]
+}
+
+test "an entry names an item once, and is linear or not" {
+  expect faults(package_with(spine: "<itemref idref='nav' linear='false'/>\n<itemref ref='nav'/>"))
+    == [
+      `7:1: error: "nav" is already in the spine at 6:19`,
+      `7:22: error: linear is "false", but has to be yes or no`,
+      "8:1: error: <itemref> needs a value for idref",
+      "8:10: error: <itemref> has no attribute called ref",
+    ]
+}
+
+test "the spine needs a linear entry" {
+  source =
+    package_with().replace(`<itemref idref="nav"/>`, each("", "<itemref idref='nav' linear='no'/>"))
+  expect faults(source) == ["6:12: error: the spine needs at least one linear <itemref>"]
+}
