@@ -6,6 +6,7 @@ import ./findings { Findings, Position }
 import ./links { Links }
 import ./manifest
 import ./opf
+import ./refinements
 import ./report { FileReport, Report }
 import ./spine
 
@@ -16,6 +17,7 @@ pub fn check_package(path: Str, file: [u8], absence_of: fn(Str) -> Absence?) -> 
   items = manifest.read(package, absence_of, edit findings)
   chains = fallbacks.follow(package, items, edit links, edit findings)
   spine.check(package, items, chains, edit links, edit findings)
+  refinements.follow(package, items, edit links, edit findings)
   FileReport { path, findings, links }
 }
 

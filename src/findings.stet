@@ -48,6 +48,15 @@ pub fn Findings.lines(self) -> List<Text> {
   @found.sorted_by(finding => (finding.at.line, finding.at.column)).map(finding => "{finding}")
 }
 
+const excerpt_bytes = 120
+
+// Shortens a value that many lines may quote, so that the report can't grow with the square of the
+// file's size.
+pub fn excerpt(text: Str) -> Text {
+  start = text.first_bytes(excerpt_bytes)
+  if start.size < text.size { "{start}…" } else { start }
+}
+
 test "findings are listed in the file's order" {
   var findings = Findings()
   findings.error(Position { line: 10, column: 1 }, "c")

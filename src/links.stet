@@ -3,6 +3,7 @@
 pub table Kind | heading: Str {
   spine        | "Reading order"
   fallback     | "Fallbacks"
+  refinement   | "Refinements"
 }
 
 pub type Links { lines: Map<Kind, List<Text>> = Map() }
