@@ -5,6 +5,7 @@ import ./fallbacks
 import ./findings { Findings, Position }
 import ./links { Links }
 import ./manifest
+import ./metadata
 import ./opf
 import ./refinements
 import ./report { FileReport, Report }
@@ -14,6 +15,7 @@ import ./spine
 pub fn check_package(path: Str, file: [u8], absence_of: fn(Str) -> Absence?) -> FileReport {
   var findings = Findings(), links = Links()
   package = opf.read(path, file, edit findings) else return FileReport { path, findings }
+  metadata.check(package, edit links, edit findings)
   items = manifest.read(package, absence_of, edit findings)
   chains = fallbacks.follow(package, items, edit links, edit findings)
   spine.check(package, items, chains, edit links, edit findings)

@@ -4,6 +4,7 @@ pub table Kind | heading: Str {
   spine        | "Reading order"
   fallback     | "Fallbacks"
   refinement   | "Refinements"
+  other        | "Other links"
 }
 
 pub type Links { lines: Map<Kind, List<Text>> = Map() }

@@ -28,9 +28,15 @@ fn expect_errors(errors: [Text]) {
 
 test "a faultless book passes" with scenarios {
   with_book(() => {
-    links = "Reading order in EPUB/package.opf\n  1. nav -> EPUB/nav.xhtml\n\n"
+    links = """
+      Reading order in EPUB/package.opf
+        1. nav -> EPUB/nav.xhtml
+
+      Other links in EPUB/package.opf
+        unique-identifier -> uid (urn:isbn:9780000000002)
+      """
     verdict = "Passed: 0 errors, 0 warnings\n"
-    expect run_command("book") == CommandResult { stdout: "{links}{verdict}" }
+    expect run_command("book") == CommandResult { stdout: "{links}\n\n{verdict}" }
     expect run_command("-q book") == CommandResult { stdout: verdict }
   })
 }

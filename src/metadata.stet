@@ -1,0 +1,106 @@
+// The metadata that every book needs.
+import time
+import ./attributes
+import ./findings { Findings, Position, excerpt }
+import ./links { Links }
+import ./opf { Package }
+import ./xml { Element }
+
+const dublin_core = "http://purl.org/dc/elements/1.1/"
+
+// EPUB takes just this one of the forms of a timestamp: 2024-02-29T12:00:00Z.
+fn is_utc_timestamp(text: Str) -> Bool {
+  text.size == 20 and text[10] == 'T' and text[19] == 'Z' and time.parse(text) is not none
+}
+
+// EPUB 2's <meta name="…" content="…"/> is still allowed.
+fn is_legacy_meta(element: Element) -> Bool {
+  element.attributes.has("name") and not element.attributes.has("property")
+}
+
+fn check_entry(element: Element, edit findings: Findings) {
+  if element.is_named(opf.namespace, "meta") {
+    if is_legacy_meta(element) { return }
+    attributes.allow_only(element, ["property", "refines", "id", "scheme", "dir"], edit findings)
+    _ = attributes.required(element, "property", edit findings)
+  } else if element.namespace[..] != dublin_core {
+    return
+  }
+
+  if element.text.is_blank() { findings.error(element.at, "<{element.tag}> has no value") }
+}
+
+// One that refines something is the date of that thing, and not of the book.
+fn is_modified_date(element: Element) -> Bool {
+  element.is_named(opf.namespace, "meta")
+    and element.attribute("property")?.value == "dcterms:modified"
+    and not element.attributes.has("refines")
+}
+
+fn check_modified_date(
+  package: Package,
+  entries: [Size],
+  section_at: Position,
+  edit findings: Findings,
+) {
+  dates = entries.filter(index => is_modified_date(package.element(index)))
+  if dates.is_empty() {
+    findings.error(section_at, "the metadata has no <meta property=\"dcterms:modified\">")
+  }
+
+  for number, index in dates {
+    element = package.element(index)
+    date = element.text.trim()
+    if number > 0 {
+      findings.error(
+        element.at,
+        "dcterms:modified is already given at {package.element(dates[0]).at}",
+      )
+    }
+
+    if not date.is_empty() and not is_utc_timestamp(date) {
+      findings.error(
+        element.at,
+        "dcterms:modified is \"{date}\", but has to be a time such as 2024-02-29T12:00:00Z",
+      )
+    }
+  }
+}
+
+fn check_unique_identifier(
+  package: Package,
+  entries: [Size],
+  edit links: Links,
+  edit findings: Findings,
+) {
+  reference =
+    attributes.required(package.element(0), "unique-identifier", edit findings) else return
+  for index in entries {
+    element = package.element(index)
+    if element.is_named(dublin_core, "identifier")
+        and element.attribute("id")?.value == reference.value {
+      links.add(:other, "unique-identifier", "{reference.value} ({excerpt(element.text.trim())})")
+      return
+    }
+  }
+
+  findings.error(
+    reference.at,
+    "unique-identifier \"{reference.value}\" names no <dc:identifier> in the metadata",
+  )
+}
+
+pub fn check(package: Package, edit links: Links, edit findings: Findings) {
+  sections = package.sections("metadata")
+  section_at = package.element(sections.first() else return).at
+  entries = sections.flat_map(section => package.element(section).children)
+  for index in entries { check_entry(package.element(index), edit findings) }
+  for name in ["identifier", "title", "language"] {
+    if not entries.any(index => package.element(index).is_named(dublin_core, name)) {
+      findings.error(section_at, "the metadata has no <dc:{name}>")
+    }
+  }
+
+  check_modified_date(package, entries, section_at, edit findings)
+  check_unique_identifier(package, entries, edit links, edit findings)
+}

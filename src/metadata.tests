@@ -1,0 +1,58 @@
+import ./samples { checked, faults, package_with }
+
+test "a book needs an identifier, a title, a language and a date" {
+  source = package_with()
+    .replace("purl.org/dc", "example.org")
+    .replace("dcterms:modified", "dcterms:created")
+  expect faults(source) == [
+    `1:61: error: unique-identifier "uid" names no <dc:identifier> in the metadata`,
+    "2:1: error: the metadata has no <dc:identifier>",
+    "2:1: error: the metadata has no <dc:title>",
+    "2:1: error: the metadata has no <dc:language>",
+    `2:1: error: the metadata has no <meta property="dcterms:modified">`,
+  ]
+}
+
+test "the unique identifier is a dc:identifier" {
+  expect checked(package_with()).links.of_kind(:other)[0]
+    == "unique-identifier -> uid (urn:isbn:9780000000002)"
+  expect faults(package_with().replace(`identifier="uid"`, `identifier="title"`))
+    == [`1:61: error: unique-identifier "title" names no <dc:identifier> in the metadata`]
+}
+
+test "an entry needs a value, and a meta a property, unless it's EPUB 2's" {
+  expect faults(package_with(metadata: """
+    <dc:creator> </dc:creator>
+    <meta refine="#title">main</meta>
+    <meta property="p"/>
+    <meta name="generator" content="x"/>
+    """))
+    == [
+      "3:1: error: <dc:creator> has no value",
+      "4:1: error: <meta> needs a value for property",
+      "4:7: error: <meta> has no attribute called refine",
+      "5:1: error: <meta> has no value",
+    ]
+}
+
+test "the book's date is a real time in UTC, to the second" {
+  date = each(
+    "2023-02-29T12:00:00Z",
+    "2024-02-29",
+    "2024-02-29T12:00:00+01:00",
+    "2024-02-29T12:00:00.5Z",
+    "2024-02-29t12:00:00z",
+    "2024-02-29T25:00:00Z",
+  )
+  expect faults(package_with().replace("2024-02-29T12:00:00Z", date)) == [
+    "2:183: error: dcterms:modified is \"{date}\", but has to be a time such as 2024-02-29T12:00:00Z",
+  ]
+}
+
+test "the book has one date, though its parts can have their own" {
+  expect faults(package_with(metadata: """
+    <meta property="dcterms:modified" refines="#nav">2020</meta>
+    <meta property="dcterms:modified"> 2020-01-01T00:00:00Z </meta>
+    """))
+    == ["4:1: error: dcterms:modified is already given at 2:183"]
+}
