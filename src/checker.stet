@@ -9,6 +9,7 @@ import ./metadata
 import ./opf
 import ./refinements
 import ./report { FileReport, Report }
+import ./roles
 import ./spine
 
 // `absence_of` says why a path isn't a readable file in the book, or returns none if it is one.
@@ -20,6 +21,7 @@ pub fn check_package(path: Str, file: [u8], absence_of: fn(Str) -> Absence?) -> 
   chains = fallbacks.follow(package, items, edit links, edit findings)
   spine.check(package, items, chains, edit links, edit findings)
   refinements.follow(package, items, edit links, edit findings)
+  roles.check(package, items, edit links, edit findings)
   FileReport { path, findings, links }
 }
 

@@ -34,6 +34,7 @@ test "a faultless book passes" with scenarios {
 
       Other links in EPUB/package.opf
         unique-identifier -> uid (urn:isbn:9780000000002)
+        nav -> nav (application/xhtml+xml, EPUB/nav.xhtml)
       """
     verdict = "Passed: 0 errors, 0 warnings\n"
     expect run_command("book") == CommandResult { stdout: "{links}\n\n{verdict}" }

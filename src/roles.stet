@@ -1,0 +1,124 @@
+// The items that a package picks out for a job: navigation, the cover and narration.
+import ./findings { Findings }
+import ./links { Links }
+import ./manifest { Item, Manifest, xhtml }
+import ./opf { Package }
+import ./xml { Attribute }
+
+// Returns the items that have a property which at most one may have.
+fn items_marked(
+  package: Package,
+  manifest: Manifest,
+  property: Str,
+  edit links: Links,
+  edit findings: Findings,
+) -> List<Item> {
+  marked = manifest.items.filter(item => {
+    package.element(item.element).attribute("properties") is some(properties)
+      and properties.value.words().has(property)
+  })
+
+  for number, item in marked {
+    links.add(:other, property, item.label())
+    if number > 0 {
+      first_at = package.element(marked[0].element).at
+      findings.error(
+        package.element(item.element).at,
+        "the item at {first_at} already has the property {property}",
+      )
+    }
+  }
+
+  marked
+}
+
+fn check_navigation(
+  package: Package,
+  manifest: Manifest,
+  edit links: Links,
+  edit findings: Findings,
+) {
+  marked = items_marked(package, manifest, "nav", edit links, edit findings)
+  if marked.is_empty() and package.sections("manifest").first() is some(section) {
+    findings.error(
+      package.element(section).at,
+      "no item has the property nav, which marks the navigation document",
+    )
+  }
+
+  for item in marked {
+    if item.media_type != xhtml or item.place is some(:remote(_)) {
+      findings.error(
+        package.element(item.element).at,
+        "the navigation document has to be XHTML, and in the book",
+      )
+    }
+  }
+}
+
+fn check_cover(package: Package, manifest: Manifest, edit links: Links, edit findings: Findings) {
+  for item in items_marked(package, manifest, "cover-image", edit links, edit findings) {
+    if not item.media_type.starts_with("image/") {
+      findings.error(package.element(item.element).at, "the cover-image has to be an image")
+    }
+  }
+
+  // EPUB 3 readers ignore EPUB 2's way of naming the cover, but some stores still look for it.
+  for section in package.sections("metadata") {
+    for index in package.document.children_named(section, opf.namespace, "meta") {
+      element = package.element(index)
+      if element.attribute("name")?.value != "cover" { continue }
+      content = element.attribute("content") else continue
+      found: Size? = manifest.by_id.get(content.value)
+      links.add(:other, "cover", manifest.label_of(found, content))
+      if found is none {
+        findings.warning(content.at, "cover \"{content.value}\" names no manifest item")
+      }
+    }
+  }
+}
+
+// An attribute that has to name an item of one media type.
+table Reference | attribute: Str  | media_type: Str {
+  overlay       | "media-overlay" | "application/smil+xml"
+  ncx           | "toc"           | "application/x-dtbncx+xml"
+}
+
+fn follow(
+  package: Package,
+  manifest: Manifest,
+  kind: Reference,
+  reference: Attribute,
+  edit findings: Findings,
+) -> Text {
+  found = manifest.find(package, kind.attribute, reference, edit findings)
+  if found is some(item) and manifest.items[item].media_type != kind.media_type {
+    findings.error(
+      reference.at,
+      "{kind.attribute} \"{reference.value}\" has to name an item of type {kind.media_type}",
+    )
+  }
+
+  manifest.label_of(found, reference)
+}
+
+pub fn check(package: Package, manifest: Manifest, edit links: Links, edit findings: Findings) {
+  check_navigation(package, manifest, edit links, edit findings)
+  check_cover(package, manifest, edit links, edit findings)
+  for spine in package.sections("spine") {
+    toc = package.element(spine).attribute("toc") else continue
+    links.add(:other, "toc", follow(package, manifest, :ncx, toc, edit findings))
+  }
+
+  for item in manifest.items {
+    overlay = package.element(item.element).attribute("media-overlay") else continue
+    links.add(
+      :other,
+      "media-overlay of {item.id}",
+      follow(package, manifest, :overlay, overlay, edit findings),
+    )
+    if not item.is_content_document() {
+      findings.error(overlay.at, "only an XHTML or SVG document can have a media-overlay")
+    }
+  }
+}
