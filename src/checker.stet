@@ -3,6 +3,7 @@ import ./book { Absence, Book }
 import ./container
 import ./fallbacks
 import ./findings { Findings, Position }
+import ./hrefs
 import ./links { Links }
 import ./manifest
 import ./metadata
@@ -22,6 +23,7 @@ pub fn check_package(path: Str, file: [u8], absence_of: fn(Str) -> Absence?) -> 
   spine.check(package, items, chains, edit links, edit findings)
   refinements.follow(package, items, edit links, edit findings)
   roles.check(package, items, edit links, edit findings)
+  hrefs.check(package, items, absence_of, edit links, edit findings)
   FileReport { path, findings, links }
 }
 
