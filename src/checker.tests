@@ -1,0 +1,136 @@
+// Compares all that's found in generated books with a model that's written from SPEC.md, and calls
+// none of the checker's code. Most of these books have several faults, so one that hid another
+// would show.
+import ./samples { faults, package_with }
+
+// Four things have ids, and 4 is an id that nothing has.
+type Id = Int where 0 <= it <= 4
+
+table Format | media_type: Str {
+  xhtml      | "application/xhtml+xml"
+  svg        | "image/svg+xml"
+  png        | "image/png"
+}
+
+data ModelItem { format: Format, exists: Bool, fallback: Id? }
+
+data ModelBook { items: [ModelItem; 4], refines: [Id?; 4], is_in_spine: [Bool; 5] }
+
+// With four metadata entries from line 3, the items begin on line 8 and the spine on line 13.
+const first_meta_line = 3
+const first_item_line = 8
+const first_spine_line = 13
+
+fn ModelBook.source(self) -> Text {
+  var metas = List<Text>(), items = List<Text>(), entries = List<Text>()
+  for id, item in @items {
+    refines: Text = if @refines[id] is some(to) { "refines='#m{to}'" } else { "" }
+    metas.push("<meta {refines} id='m{id}' property='p'>v</meta>")
+    fallback: Text = if item.fallback is some(to) { "fallback='i{to}'" } else { "" }
+    href = "{if item.exists { "here" } else { "gone" }}{id}"
+    items.push("<item {fallback} id='i{id}' href='{href}' media-type='{item.format.media_type}'/>")
+  }
+
+  for id, is_listed in @is_in_spine {
+    entries.push(if is_listed { "<itemref idref='i{id}'/>" } else { "" })
+  }
+
+  package_with(metas.join("\n"), items.join("\n"), entries.join("\n"))
+}
+
+// Returns `start` and what follows it, until the chain ends, breaks or is about to repeat.
+fn chain_from(start: Int, links: [Id?]) -> List<Int> {
+  var chain: List<Int> = [start]
+  while links[chain[chain.size - 1]] is some(next) and next < 4 and not chain.has(next) {
+    chain.push(next)
+  }
+
+  chain
+}
+
+// A fault is its line and some words of its message.
+type Fault = (Int, Text)
+
+fn link_faults(
+  kind: Str,
+  prefix: Str,
+  first_line: Int,
+  links: [Id?],
+  found: [Text],
+) -> List<Fault> {
+  var expected = List<Fault>()
+  for id, link in links {
+    if link == 4 { expected.push((first_line + id, "{prefix}4\" names no")) }
+    chain = chain_from(id, links)
+    if links[chain[chain.size - 1]] != id or chain.min() != id { continue }
+
+    // The report may start a cycle at any of its members.
+    spellings = List.filled_by(chain.size, turn => {
+      members = chain[turn..] + chain[..turn]
+      steps = members.map(member => "{prefix}{member} ({first_line + member}:1) -> ").join("")
+      (first_line + members[0], "error: {kind} cycle: {steps}{prefix}{members[0]}")
+    })
+
+    expected.push(
+      spellings.first_where(((_, words)) => found.any(line => line.ends_with(words)))
+        else spellings[0]
+    )
+  }
+
+  expected
+}
+
+test "every fault that the model finds is reported, and no other" (model: ModelBook) {
+  found = faults(model.source())
+  fallback_links = model.items.map(item => item.fallback)
+  var expected = link_faults("refinement", "m", first_meta_line, model.refines, found)
+    + link_faults("fallback", "i", first_item_line, fallback_links, found)
+  for id, item in model.items {
+    if not item.exists {
+      expected.push((first_item_line + id, "gone{id} doesn't exist"))
+    }
+
+    passes = chain_from(id, fallback_links)
+      .any(each => model.items[each].exists and model.items[each].format != :png)
+    if model.is_in_spine[id] and not passes {
+      expected.push((first_spine_line + id, "\"i{id}\" is unreadable"))
+    }
+  }
+
+  if model.is_in_spine[4] { expected.push((first_spine_line + 4, "\"i4\" names no")) }
+  expect found.size == expected.size
+  for (line, words) in expected {
+    expect found.any(
+      each => each.starts_with("{line}:") and each.contains(": error: ") and each.contains(words)
+    )
+  }
+}
+
+test "a slip in the XML hides no other fault" {
+  expect faults(
+    package_with(metadata: "<dc:creator>Tom & Jo</dc:creator>", spine: "<itemref idref='a'/>")
+  )
+    == [
+      "3:17: error: a & has to be written as &amp;",
+      `7:10: error: idref "a" names no manifest item`,
+    ]
+}
+
+test "with two of an id, a reference means the first, and only the id is at fault" {
+  items = """
+    <item id='title' href='a' media-type='application/xhtml+xml'/>
+    <item id='title' href='b' media-type='image/png'/>
+    """
+  expect faults(package_with(manifest: items, spine: "<itemref idref='title'/>")) == [
+    `5:7: error: id "title" is already used at 2:117`,
+    `6:7: error: id "title" is already used at 2:117`,
+  ]
+}
+
+test "a package with no sections is reported, and not crashed on" {
+  expect faults(`<package xmlns="http://www.idpf.org/2007/opf" version="3.0"/>`) == [
+    "1:1: error: the package has no <metadata>",
+    "1:1: error: the package has no <manifest>",
+    "1:1: error: the package has no <spine>",
+  ]
+}
