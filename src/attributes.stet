@@ -30,7 +30,7 @@ pub fn resolve_url(base: Str, name: Str, url: Attribute, edit findings: Findings
 pub fn allow_only(element: Element, names: [Str], edit findings: Findings) {
   for name, attribute in element.attributes {
     if not (names.has(name) or name == "xmlns" or name.has(':')) {
-      findings.error(attribute.at, "<{element.tag}> has no attribute called {name}")
+      findings.error(attribute.at, "<{element.name}> has no attribute called {name}")
     }
   }
 }

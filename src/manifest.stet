@@ -1,7 +1,7 @@
 // The manifest's items, and whether their files are there.
 import ./attributes
 import ./book { Absence }
-import ./findings { Findings }
+import ./findings { Findings, excerpt }
 import ./opf { Package }
 import ./urls { Place }
 import ./xml { Attribute, Element }
@@ -128,9 +128,8 @@ pub fn Manifest.find(
   if @by_id.get(reference.value) is some(item) { return item }
   var message = "{name} \"{reference.value}\" names no manifest item"
   if package.ids.get(reference.value) is some(other) {
-    message.add(
-      ": that's the id of the <{package.element(other).tag}> at {package.element(other).at}"
-    )
+    element = package.element(other)
+    message.add(": that's the id of the <{excerpt(element.tag)}> at {element.at}")
   }
 
   findings.error(reference.at, message)
@@ -139,9 +138,10 @@ pub fn Manifest.find(
 
 pub fn Item.label(self) -> Text {
   id: Str = if @id.is_empty() { "(no id)" } else { @id }
-  place = @place else return "{id} ({@media_type}, no file)"
+  media_type = excerpt(@media_type)
+  place = @place else return "{id} ({media_type}, no file)"
   note = if place is :local(_) and not @is_in_book { ", unavailable" } else { "" }
-  "{id} ({@media_type}, {place}{note})"
+  "{id} ({media_type}, {excerpt(place.address())}{note})"
 }
 
 // Describes what `find` returned for `reference`.

@@ -5,13 +5,15 @@
 
 pub type Place = local(path: Text) | remote(url: Text)
 
-pub Place is Shown {
-  fn text(self) -> Text {
-    match self {
-      :local(path) => path
-      :remote(url) => url
-    }
+pub fn Place.address(self) -> Str {
+  match self {
+    :local(path) => path
+    :remote(url) => url
   }
+}
+
+pub Place is Shown {
+  fn text(self) -> Text { @address() }
 }
 
 pub data Target { place: Place, fragment: Text? = none }

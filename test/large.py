@@ -1,0 +1,73 @@
+#!/usr/bin/env python3
+"""Runs the built program on books whose shape would make a careless checker quadratic."""
+import os
+import subprocess
+from pathlib import Path
+
+COUNT = 100_000
+LONG = "x" * 500_000
+XHTML = "application/xhtml+xml"
+
+Path("book/META-INF").mkdir(parents=True)
+Path("book/nav.xhtml").write_text("<html/>")
+Path("book/META-INF/container.xml").write_text(
+    '<container xmlns="urn:oasis:names:tc:opendocument:xmlns:container"><rootfiles>'
+    '<rootfile full-path="a.opf" media-type="application/oebps-package+xml"/>'
+    "</rootfiles></container>"
+)
+
+
+def check(expected_errors, metadata="", manifest="", spine=""):
+    """Checks a package that's all on one line, and returns the report."""
+    package = (
+        '<package xmlns="http://www.idpf.org/2007/opf" version="3.0" unique-identifier="uid">'
+        '<metadata xmlns:dc="http://purl.org/dc/elements/1.1/">'
+        '<dc:identifier id="uid">1</dc:identifier><dc:title>T</dc:title>'
+        '<dc:language>en</dc:language><meta property="dcterms:modified">2024-01-01T00:00:00Z</meta>'
+        f'{metadata}</metadata><manifest>'
+        f'<item id="nav" href="nav.xhtml" media-type="{XHTML}" properties="nav"/>'
+        f'{manifest}</manifest><spine><itemref idref="nav"/>{spine}</spine></package>'
+    )
+    Path("book/a.opf").write_text(package)
+    run = subprocess.run([os.environ["PROGRAM"], "book"], capture_output=True, text=True, timeout=60)
+    assert run.returncode == (1 if expected_errors else 0), (run.returncode, run.stderr)
+    assert run.stdout.count(": error: ") == expected_errors, run.stdout[-500:]
+    assert len(run.stdout) < 20 * len(package)
+    return run.stdout
+
+
+def each(piece):
+    return "".join(piece(n) for n in range(COUNT))
+
+
+def item(name, fallback):
+    return f'<item id="{name}" href="https://a.test/{name}" media-type="audio/mp4" fallback="{fallback}"/>'
+
+
+def meta(name, refined):
+    return f'<meta id="{name}" refines="#{refined}" property="p">v</meta>'
+
+
+# Every spine entry is on one long chain, which ends well, and then in a cycle.
+chain = each(lambda n: item(f"i{n}", f"i{n + 1}"))
+spine = each(lambda n: f'<itemref idref="i{n}"/>')
+report = check(0, manifest=chain + item(f"i{COUNT}", "nav"), spine=spine)
+assert report.count("-> nav.xhtml (by fallback)") == COUNT
+report = check(COUNT + 1, manifest=chain + item(f"i{COUNT}", "i0"), spine=spine)
+[cycle] = [line for line in report.splitlines() if "fallback cycle" in line]
+assert cycle.count(" -> ") == COUNT + 1
+
+# One long cycle of refinements, and then many short ones.
+check(1, metadata=each(lambda n: meta(f"m{n}", f"m{(n + 1) % COUNT}")))
+check(COUNT, metadata=each(lambda n: meta(f"m{n}", f"m{n}")))
+
+# Many references to something that has a huge value, href or name.
+check(0, metadata=f'<dc:source id="big">{LONG}</dc:source>' + each(lambda n: meta(f"m{n}", "big")))
+to_big = each(lambda n: item(f"i{n}", "big"))
+check(0, manifest=f'<item id="big" href="https://a.test/{LONG}" media-type="audio/{LONG}"/>' + to_big)
+check(COUNT, metadata=f'<{LONG} id="big"/>', manifest=to_big)
+
+# Deep nesting, and a tag with a huge name and many attributes.
+check(0, metadata=f'<a xmlns="{LONG}">' + "<a xmlns:b='c'>" * COUNT + "</a>" * (COUNT + 1))
+attributes = each(lambda n: f' a{n}=""')
+check(COUNT, metadata=f'<{LONG}:meta xmlns:{LONG}="http://www.idpf.org/2007/opf" property="p"{attributes}>v</{LONG}:meta>')
