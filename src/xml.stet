@@ -54,6 +54,7 @@ type Reader {
 }
 
 const spaces = ascii_set(" \t\n")
+const declaration_attributes: List<Text> = ["version", "encoding", "standalone"]
 const text_ends = ascii_set("<&")
 const doctype_name_ends = ascii_set(" \t\n[>")
 
@@ -213,6 +214,10 @@ fn Reader.read_start_tag(edit self, at: Position) {
   attributes = @read_attributes()
   for name, attribute in attributes {
     prefix = declared_prefix(name) else continue
+    if attribute.value.is_empty() and not prefix.is_empty() {
+      @findings.error(attribute.at, "{name} needs a namespace")
+    }
+
     @namespaces.get_or_insert(prefix, []).push(Frozen.of(attribute.value))
   }
 
@@ -274,6 +279,14 @@ fn Reader.read_declaration(edit self, at: Position) {
     @findings.error(at, "the XML declaration has to say version=\"1.0\"")
   }
 
+  if attributes.keys() != declaration_attributes.filter(name => attributes.has(name)) {
+    @findings.error(at, "the XML declaration takes only version, encoding and standalone, in order")
+  }
+
+  if attributes.get("standalone") is some(standalone) and standalone.value is not "yes" | "no" {
+    @findings.error(standalone.at, "standalone has to be yes or no in the XML declaration")
+  }
+
   declared = attributes.get("encoding") else return
   actual = @encoding.label
   if not declared.value.equals_no_case_ascii(actual) {
@@ -286,10 +299,15 @@ fn Reader.read_declaration(edit self, at: Position) {
 
 // Reads what follows the <? at `at`.
 fn Reader.read_instruction(edit self, at: Position) {
-  if @read_name("a name after <?") == "xml" {
-    @read_declaration(at)
-  } else {
-    _ = @read_through("?>", at, "this processing instruction")
+  name = @read_name("a name after <?")
+  if name == "xml" { return @read_declaration(at) }
+  if name.equals_no_case_ascii("xml") {
+    @findings.error(at, "the XML declaration begins with <?xml, in lower case")
+  }
+
+  rest = @read_through("?>", at, "this processing instruction")
+  if rest.get(0) is some(first) and not spaces.has(first) {
+    @findings.error(at, "a space is missing after <?{name}")
   }
 }
 

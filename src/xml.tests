@@ -105,6 +105,20 @@ test "a prolog that EPUB doesn't allow is reported" {
   expect refusal("<!DOCTYPE a [<a/>") == "1:1: error: this DOCTYPE is never closed"
 }
 
+// These were found by comparing the reader with expat, on damaged documents.
+test "a mistyped declaration, instruction or prefix is reported" {
+  expect slips(
+    "<?xml version='1.0' xncoding='UTF-8' standalone='1'?>\n<?XML ?>\n<?x#l ?>\n<a xmlns:b=''/>"
+  )
+    == [
+      "1:1: error: the XML declaration takes only version, encoding and standalone, in order",
+      "1:38: error: standalone has to be yes or no in the XML declaration",
+      "2:1: error: the XML declaration begins with <?xml, in lower case",
+      "3:1: error: a space is missing after <?x",
+      "4:4: error: xmlns:b needs a namespace",
+    ]
+}
+
 test "a declared entity is reported, and never expanded" {
   expect slips("<!DOCTYPE a [<!ENTITY e '&e;&e;'>]>\n<a>&e;</a>")
     == ["2:4: error: &e; isn't one of XML's five entities, or a character that it allows"]
