@@ -18,6 +18,27 @@ expect_text() {
   grep -qF -- "$2" "$1" || { echo "expected '$2' in $1, but got: $(cat "$1")"; exit 1; }
 }
 
+example=$(dirname "$0")/../examples/tides
+expect_exit 1 "$PROGRAM" "$example"
+diff "$example.txt" out
+
+# With its three mistakes mended, the example passes.
+cp -R "$example" book
+sed -e 's/Chapter1/chapter1/' -e 's/#editor/#author/' -e 's/fallback="notes"/fallback="one"/' \
+  "$example/EPUB/package.opf" > book/EPUB/package.opf
+expect_exit 0 "$PROGRAM" book
+expect_text out '4. notes (not linear) -> EPUB/chapter1.xhtml (by fallback)'
+
+# A named pipe would block whoever opened it, and a link could lead anywhere.
+mv book/EPUB/chart.svg outside.svg
+ln -s ../../outside.svg book/EPUB/chart.svg
+rm book/EPUB/chapter1.xhtml
+mkfifo book/EPUB/chapter1.xhtml
+expect_exit 1 "$PROGRAM" book
+expect_text out "EPUB/chart.svg is reached by a symbolic link"
+expect_text out "EPUB/chapter1.xhtml isn't a regular file"
+expect_text out "Failed: 5 errors"
+
 mkdir empty
 expect_exit 1 "$PROGRAM" empty
 expect_text out "the package document can't be found"

@@ -1,0 +1,1 @@
+Heights are above mean sea level.

@@ -1,0 +1,3 @@
+hour,metres
+3,2.0
+9,-2.0
