@@ -6,8 +6,34 @@ import ./links { Links }
 import ./manifest { Item, Manifest }
 import ./opf { Package }
 
+// SPEC.md's words, kept apart from the code that they judge.
+spec fn is_existing_content_document(item: Item) -> Bool {
+  item.is_in_book and item.media_type is "application/xhtml+xml" | "image/svg+xml"
+}
+
 // Returns, for each item, the first existing content document along its fallback chain.
 fn documents_shown(items: [Item], fallbacks: Chains) -> List<Size?> {
+  require fallbacks.next.size == items.size
+  claim result.size == items.size
+
+  // A reader is never sent to a missing file, one it can't display, or one that's off the chain.
+  claim every entry, shown in result {
+    if shown is some(document) {
+      document < items.size
+        and is_existing_content_document(items[document])
+        and fallbacks.leads_to(entry, document)
+    }
+  }
+
+  // No entry is refused that has such a document along its chain.
+  claim every entry, shown in result {
+    every document, item in items {
+      if is_existing_content_document(item) and fallbacks.leads_to(entry, document) {
+        shown is not none
+      }
+    }
+  }
+
   fallbacks.first_goals(items.map(item => item.is_in_book and item.is_content_document()))
 }
 

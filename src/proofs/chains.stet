@@ -1,0 +1,55 @@
+// The lemmas behind the claims in chains.stet.
+part of chains
+
+proof fn reached(chains: Chains, start: Int, steps: Steps, node: Int) {
+  require steps.count >= 0, chains.after(start, steps.count) == node
+  claim chains.leads_to(start, node)
+}
+
+proof fn steps_add_up(chains: Chains, start: Int, first: Int, second: Int) {
+  require first >= 0, second >= 0
+  claim if chains.after(start, first) is some(middle) {
+    chains.after(start, first + second) == chains.after(middle, second)
+  }
+
+  if second > 0 { steps_add_up(chains, start, first, second - 1) }
+}
+
+proof fn link_leads_on(chains: Chains, node: Size, next: Size, goal: Int) {
+  require node < chains.next.size, chains.next[node] == next, chains.leads_to(next, goal)
+  claim chains.leads_to(node, goal)
+  prove chains.after(node, 0) == node
+  prove chains.after(node, 1) == next
+  prove every steps: Steps {
+    if steps.count >= 0 and chains.after(next, steps.count) == goal { chains.leads_to(node, goal) }
+  } by {
+    steps_add_up(chains, node, 1, steps.count)
+    reached(chains, node, Steps { count: 1 + steps.count }, goal)
+  }
+}
+
+proof fn trail_leads_on(chains: Chains, nodes: [Size], end: Size?, at: Int, goal: Int) {
+  require chains.is_trail(nodes, end), 0 <= at < nodes.size
+  require end is some(last) and chains.leads_to(last, goal)
+  claim chains.leads_to(nodes[at], goal)
+  decreases nodes.size - at
+
+  if at + 1 < nodes.size { trail_leads_on(chains, nodes, end, at + 1, goal) }
+  if chains.next[nodes[at]] is some(next) { link_leads_on(chains, nodes[at], next, goal) }
+}
+
+proof fn no_goal_is_missed(
+  chains: Chains,
+  is_goal: [Bool],
+  goals: [Size?],
+  start: Int,
+  steps: Int,
+) {
+  require is_goal.size == chains.next.size, goals.size == chains.next.size, 0 <= start < goals.size
+  require every node in 0..goals.size { chains.is_settled(is_goal, goals, node) }
+  claim if goals[start] is none and chains.after(start, steps) is some(node) {
+    0 <= node < goals.size and goals[node] is none
+  }
+
+  if steps > 0 { no_goal_is_missed(chains, is_goal, goals, start, steps - 1) }
+}
