@@ -160,14 +160,69 @@ pub fn Chains.first_goals(self, is_goal: [Bool]) -> List<Size?> {
   goals
 }
 
+pub spec fn Chains.returns_to_itself(self, node: Int) -> Bool {
+  any steps: Steps { steps.count > 0 and @after(node, steps.count) == node }
+}
+
+// Each member names the next, and the last names the first.
+pub spec fn Chains.is_cycle(self, members: [Size]) -> Bool {
+  members.size > 0 and members.all_distinct(member => member) and @is_trail(members, members[0])
+}
+
 // Returns each cycle's members, in the order that they name each other. A node that only leads
 // into a cycle isn't a member.
 pub fn Chains.cycles(self) -> List<List<Size>> {
   claim terminates
+  claim every cycle in result { @is_cycle(cycle) }
+
+  // No cycle is missed.
+  claim every node in 0..@next.size {
+    if @returns_to_itself(node) {
+      any cycle in result { cycle.has(node) }
+    }
+  }
+
+  // None is reported twice.
+  claim every later, cycle in result {
+    every earlier in 0..later {
+      every member in cycle { not result[earlier].has(member) }
+    }
+  }
 
   var cycles = List<List<Size>>(), is_seen = List.filled(@next.size, false)
   for start in 0..@next.size {
+    invariant is_seen.size == @next.size and every node in 0..start { is_seen[node] }
+    invariant every node in 0..@next.size {
+      if is_seen[node] and @next[node] is some(next) { is_seen[next] }
+    }
+
+    invariant every cycle in cycles { @is_cycle(cycle) }
+    invariant every cycle in cycles {
+      every member in cycle { member < @next.size and is_seen[member] }
+    }
+
+    invariant every node in 0..@next.size {
+      if is_seen[node] and @returns_to_itself(node) {
+        any cycle in cycles { cycle.has(node) }
+      }
+    }
+
+    invariant every later, cycle in cycles {
+      every earlier in 0..later {
+        every member in cycle { not cycles[earlier].has(member) }
+      }
+    }
+
+    spec was_seen = is_seen
     trail = @walk(start, edit is_seen)
+
+    // A new node only returns to itself if the trail ran into it, or into a node before it.
+    prove every at, node in trail.nodes {
+      if @returns_to_itself(node) { trail.end is some(end) and trail.nodes[..at + 1].has(end) }
+    } by {
+      only_loops_return(self, was_seen, trail.nodes, trail.end, at)
+    }
+
     if trail.end is some(end) and trail.nodes.find(end) is some(first) {
       cycles.push(trail.nodes[first..])
     }

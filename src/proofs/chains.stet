@@ -53,3 +53,50 @@ proof fn no_goal_is_missed(
 
   if steps > 0 { no_goal_is_missed(chains, is_goal, goals, start, steps - 1) }
 }
+
+// The trail began outside `was_seen`, which no link leaves, and ended there, on itself or nowhere.
+spec fn is_new_trail(chains: Chains, was_seen: [Bool], nodes: [Size], end: Size?) -> Bool {
+  was_seen.size == chains.next.size
+    and chains.is_trail(nodes, end)
+    and nodes.all_distinct(node => node)
+    and (every node in nodes { not was_seen[node] })
+    and (every node in 0..was_seen.size {
+      if was_seen[node] and chains.next[node] is some(next) { was_seen[next] }
+    })
+    and (if end is some(last) { last < was_seen.size and (was_seen[last] or nodes.has(last)) })
+}
+
+proof fn never_turns_back(
+  chains: Chains,
+  was_seen: [Bool],
+  nodes: [Size],
+  end: Size?,
+  at: Int,
+  steps: Int,
+) {
+  require is_new_trail(chains, was_seen, nodes, end), 0 <= at < nodes.size, steps > 0
+  require not (end is some(last) and nodes[..at + 1].has(last))
+  claim if chains.after(nodes[at], steps) is some(node) {
+    0 <= node < was_seen.size
+      and (was_seen[node] or any later in at + 1..nodes.size { nodes[later] == node })
+  }
+
+  prove chains.after(nodes[at], 0) == nodes[at]
+
+  if steps > 1 {
+    never_turns_back(chains, was_seen, nodes, end, at, steps - 1)
+  }
+}
+
+proof fn only_loops_return(chains: Chains, was_seen: [Bool], nodes: [Size], end: Size?, at: Int) {
+  require is_new_trail(chains, was_seen, nodes, end), 0 <= at < nodes.size
+  claim if chains.returns_to_itself(nodes[at]) { end is some(last) and nodes[..at + 1].has(last) }
+
+  if not (end is some(last) and nodes[..at + 1].has(last)) {
+    prove every steps: Steps {
+      if steps.count > 0 { chains.after(nodes[at], steps.count) != nodes[at] }
+    } by {
+      never_turns_back(chains, was_seen, nodes, end, at, steps.count)
+    }
+  }
+}
