@@ -12,6 +12,8 @@ pub fn follow(
   edit links: Links,
   edit findings: Findings,
 ) -> Chains {
+  claim terminates
+
   var next = List<Size?>.filled(manifest.items.size, none)
   for index, item in manifest.items {
     fallback = package.element(item.element).attribute("fallback") else continue

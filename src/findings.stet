@@ -27,7 +27,7 @@ pub Finding is Shown {
 }
 
 // Findings can only be added, so no check can withdraw what another has found.
-pub type Findings { found: List<Finding> = [] }
+pub type Findings { pub readonly found: List<Finding> = [] }
 
 pub fn Findings.new() -> Findings { Findings {} }
 

@@ -55,6 +55,8 @@ fn check_sections(document: xml.Document, edit findings: Findings) {
 
 // Returns none, having reported why, if the file can't be read as a package document.
 pub fn read(path: Str, file: [u8], edit findings: Findings) -> Package? {
+  claim terminates
+
   document = try xml.parse(file, edit findings)
   root = document.elements[0]
   if not root.is_named(namespace, "package") {

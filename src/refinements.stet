@@ -42,6 +42,8 @@ fn describe(element: Element) -> Text {
 }
 
 pub fn follow(package: Package, manifest: Manifest, edit links: Links, edit findings: Findings) {
+  claim terminates
+
   elements = package.document.elements
   descriptions = elements.map(describe)
   var next = List<Size?>.filled(elements.size, none)

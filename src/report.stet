@@ -11,7 +11,13 @@ fn Report.count(self, severity: Severity) -> Int {
   @files.sum(file => file.findings.count(severity))
 }
 
-pub fn Report.passes(self) -> Bool { @count(:error) == 0 }
+pub fn Report.passes(self) -> Bool {
+  claim result == every file in @files {
+    every finding in file.findings.found { finding.severity == :warning }
+  }
+
+  @count(:error) == 0
+}
 
 fn Report.summary(self) -> Text {
   errors = @count(:error).with_noun("error", "errors")

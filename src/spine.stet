@@ -66,6 +66,8 @@ pub fn check(
   edit links: Links,
   edit findings: Findings,
 ) {
+  claim terminates
+
   shown = documents_shown(manifest.items, fallbacks)
   var first_uses = Map<Size, Position>(), has_linear_entry = false
   for number, index in package.entries("spine", "itemref", edit findings) {

@@ -87,6 +87,8 @@ fn Reader.position(edit self) -> Position {
 fn Reader.stop(edit self, message: Str) -> never { fail Malformed { at: @position(), message } }
 
 fn Reader.read_name(edit self, what: Str) -> Text {
+  claim if succeeds { @input.remaining() < (old @input).remaining() }
+
   at = @position()
   name: Text = @input.eat_chars_while(c => c == ':' or is_name_char(c))
   (first, second) = name.cut(':')
@@ -98,6 +100,8 @@ fn Reader.read_name(edit self, what: Str) -> Text {
 }
 
 fn Reader.read_through(edit self, end: Str, opened_at: Position, what: Str) -> Text {
+  claim if succeeds { @input.remaining() <= (old @input).remaining() }
+
   inside: Text = @input.eat_until_text(end)
   if not @input.eat(end) {
     fail Malformed { at: opened_at, message: "{what} is never closed" }
@@ -130,6 +134,8 @@ fn numbered_char(reference: Str) -> Char? {
 
 // Reads what follows the & at `at`. A faulty reference stands for itself.
 fn Reader.read_reference(edit self, at: Position) -> Text {
+  claim if succeeds { @input.remaining() <= (old @input).remaining() }
+
   name: Text = @input.eat_chars_while(c => c == '#' or is_name_char(c))
   if name.is_empty() or not @input.eat(";") {
     @findings.error(at, "a & has to be written as &amp;")
@@ -142,6 +148,8 @@ fn Reader.read_reference(edit self, at: Position) -> Text {
 }
 
 fn Reader.read_attribute_value(edit self) -> Text {
+  claim if succeeds { @input.remaining() <= (old @input).remaining() }
+
   opened_at = @position()
   quote: Char = if @input.eat("\"") {
     '"'
@@ -168,8 +176,12 @@ fn Reader.read_attribute_value(edit self) -> Text {
 }
 
 fn Reader.read_attributes(edit self) -> Map<Text, Attribute> {
+  claim if succeeds { @input.remaining() <= (old @input).remaining() }
+
   var attributes = Map<Text, Attribute>()
   loop {
+    decreases @input.remaining()
+
     is_spaced = not @input.eat_while(spaces).is_empty()
     if @input.peek() is '>' | '/' | '?' { return attributes }
     at = @position()
@@ -206,6 +218,8 @@ fn Reader.namespace_of(edit self, prefix: Str, at: Position) -> Frozen<Text> {
 
 // Reads what follows the < at `at`.
 fn Reader.read_start_tag(edit self, at: Position) {
+  claim if succeeds { @input.remaining() <= (old @input).remaining() }
+
   tag = @read_name("an element's name after <")
   if @open.is_empty() and not @elements.is_empty() {
     fail Malformed { at, message: "<{tag}> comes after the end of the root element" }
@@ -247,6 +261,8 @@ fn Reader.close_element(edit self) {
 
 // Reads what follows the </ at `at`.
 fn Reader.read_end_tag(edit self, at: Position) {
+  claim if succeeds { @input.remaining() <= (old @input).remaining() }
+
   tag = @read_name("an element's name after </")
   @input.skip_while(spaces)
   if not @input.eat(">") { @stop("expected >") }
@@ -269,6 +285,8 @@ fn Reader.add_text(edit self, text: Str, at: Position) {
 
 // Reads what follows the <?xml at `at`.
 fn Reader.read_declaration(edit self, at: Position) {
+  claim if succeeds { @input.remaining() <= (old @input).remaining() }
+
   if at != (Position {}) {
     @findings.error(at, "the XML declaration has to begin the file")
   }
@@ -299,6 +317,8 @@ fn Reader.read_declaration(edit self, at: Position) {
 
 // Reads what follows the <? at `at`.
 fn Reader.read_instruction(edit self, at: Position) {
+  claim if succeeds { @input.remaining() <= (old @input).remaining() }
+
   name = @read_name("a name after <?")
   if name == "xml" { return @read_declaration(at) }
   if name.equals_no_case_ascii("xml") {
@@ -313,6 +333,8 @@ fn Reader.read_instruction(edit self, at: Position) {
 
 // Skips what follows the <!DOCTYPE at `at`, including any declarations between [ and ].
 fn Reader.skip_doctype(edit self, at: Position) {
+  claim if succeeds { @input.remaining() <= (old @input).remaining() }
+
   if not @elements.is_empty() {
     @findings.error(at, "a DOCTYPE has to come before the root element")
   }
@@ -342,6 +364,10 @@ fn Reader.skip_doctype(edit self, at: Position) {
 
 // Reads one tag, comment, reference or run of text.
 fn Reader.read_piece(edit self) {
+  claim if succeeds and not (old @input).is_at_end() {
+    @input.remaining() < (old @input).remaining()
+  }
+
   at = @position()
   if @input.eat("<!--") {
     comment = @read_through("-->", at, "this comment")
@@ -370,7 +396,12 @@ fn Reader.read_piece(edit self) {
 }
 
 fn Reader.read_document(edit self) {
-  while not @input.is_at_end() { @read_piece() }
+  while not @input.is_at_end() {
+    decreases @input.remaining()
+
+    @read_piece()
+  }
+
   if @open.last() is some(innermost) {
     element = @elements[innermost]
     fail Malformed { at: element.at, message: "<{element.tag}> is never closed" }
