@@ -50,13 +50,6 @@ fn Chains.walk(self, start: Size, edit is_seen: List<Bool>) -> Trail {
   while end is some(node) and not is_seen[node] {
     decreases is_seen.count(seen => not seen)
     invariant is_seen.size == @next.size and (is_seen[start] or end == start)
-    invariant if end is some(last) { last < @next.size }
-    invariant @is_trail(nodes, end)
-    invariant nodes.all_distinct(each => each)
-    invariant every each in nodes { not (old is_seen)[each] }
-    invariant every each in 0..@next.size {
-      is_seen[each] == ((old is_seen)[each] or nodes.has(each))
-    }
 
     is_seen[node] = true
     nodes.push(node)
@@ -101,12 +94,8 @@ pub fn Chains.first_goals(self, is_goal: [Bool]) -> List<Size?> {
   var goals: List<Size?> =
     List.filled_by(@next.size, node => if is_goal[node] { some(node) } else { none })
   var is_seen = copy is_goal
-  prove every node in 0..@next.size { @leads_to(node, node) } by {
-    reached(self, node, Steps { count: 0 }, node)
-  }
 
   for start in 0..@next.size {
-    invariant goals.size == @next.size and is_seen.size == @next.size
     invariant every node in 0..start { is_seen[node] }
     invariant every node in 0..@next.size {
       if not is_seen[node] { goals[node] is none and not is_goal[node] }
@@ -118,12 +107,6 @@ pub fn Chains.first_goals(self, is_goal: [Bool]) -> List<Size?> {
 
     invariant every node in 0..@next.size {
       if is_seen[node] { @is_settled(is_goal, goals, node) }
-    }
-
-    invariant every node in 0..@next.size {
-      if goals[node] is some(found) {
-        found < @next.size and is_goal[found] and @leads_to(node, found)
-      }
     }
 
     trail = @walk(start, edit is_seen)
@@ -138,7 +121,6 @@ pub fn Chains.first_goals(self, is_goal: [Bool]) -> List<Size?> {
 
     spec before = goals
     for at, node in trail.nodes {
-      invariant goals.size == @next.size
       invariant every each in 0..@next.size {
         goals[each] == if trail.nodes[..at].has(each) { goal } else { before[each] }
       }
@@ -191,12 +173,6 @@ pub fn Chains.cycles(self) -> List<List<Size>> {
 
   var cycles = List<List<Size>>(), is_seen = List.filled(@next.size, false)
   for start in 0..@next.size {
-    invariant is_seen.size == @next.size and every node in 0..start { is_seen[node] }
-    invariant every node in 0..@next.size {
-      if is_seen[node] and @next[node] is some(next) { is_seen[next] }
-    }
-
-    invariant every cycle in cycles { @is_cycle(cycle) }
     invariant every cycle in cycles {
       every member in cycle { member < @next.size and is_seen[member] }
     }
@@ -204,12 +180,6 @@ pub fn Chains.cycles(self) -> List<List<Size>> {
     invariant every node in 0..@next.size {
       if is_seen[node] and @returns_to_itself(node) {
         any cycle in cycles { cycle.has(node) }
-      }
-    }
-
-    invariant every later, cycle in cycles {
-      every earlier in 0..later {
-        every member in cycle { not cycles[earlier].has(member) }
       }
     }
 

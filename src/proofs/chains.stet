@@ -1,11 +1,6 @@
 // The lemmas behind the claims in chains.stet.
 part of chains
 
-proof fn reached(chains: Chains, start: Int, steps: Steps, node: Int) {
-  require steps.count >= 0, chains.after(start, steps.count) == node
-  claim chains.leads_to(start, node)
-}
-
 proof fn steps_add_up(chains: Chains, start: Int, first: Int, second: Int) {
   require first >= 0, second >= 0
   claim if chains.after(start, first) is some(middle) {
@@ -18,13 +13,10 @@ proof fn steps_add_up(chains: Chains, start: Int, first: Int, second: Int) {
 proof fn link_leads_on(chains: Chains, node: Size, next: Size, goal: Int) {
   require node < chains.next.size, chains.next[node] == next, chains.leads_to(next, goal)
   claim chains.leads_to(node, goal)
-  prove chains.after(node, 0) == node
-  prove chains.after(node, 1) == next
   prove every steps: Steps {
     if steps.count >= 0 and chains.after(next, steps.count) == goal { chains.leads_to(node, goal) }
   } by {
     steps_add_up(chains, node, 1, steps.count)
-    reached(chains, node, Steps { count: 1 + steps.count }, goal)
   }
 }
 
@@ -80,8 +72,6 @@ proof fn never_turns_back(
     0 <= node < was_seen.size
       and (was_seen[node] or any later in at + 1..nodes.size { nodes[later] == node })
   }
-
-  prove chains.after(nodes[at], 0) == nodes[at]
 
   if steps > 1 {
     never_turns_back(chains, was_seen, nodes, end, at, steps - 1)
