@@ -15,3 +15,21 @@
 4. One broken reference never hides an unrelated fault.
 5. Every fault says where it is, and a book with an error never exits with 0.
 6. The checker changes nothing, and reads nothing outside the book's folder.
+
+## Other rules
+- If an id is used twice, that's an error, and a reference means the first (for a reference to an item,
+  the first item). A broken fallback ends its chain.
+- A file's name has to match exactly, in case and in Unicode form, even on a disk that doesn't care.
+- A symbolic link inside the book isn't followed, and doesn't count as an existing file.
+- Media types are compared without their case and parameters. `text/html` isn't a content document.
+- Spaces around an attribute's value are ignored. A space inside a URL is an error, but the URL is
+  still followed.
+- `refines` is a URL: `#id` and `package.opf#id` name an element, and anything else has to be a file in
+  the manifest. The fragment of a URL into another file isn't checked.
+- An unknown attribute with no prefix is an error on `<item>`, `<itemref>` and EPUB 3's `<meta>`.
+- There are only two warnings: a remote item that isn't audio, video or a font, and a
+  `<meta name="cover">` that names no item.
+- Every rootfile in the container is checked. If none can be found, the checker doesn't guess at one.
+- Paths in the report start at the book's folder. Lines and columns count from 1, in characters.
+- Only a file's first invalid byte and first forbidden character are reported.
+- In the list of links, long values are cut at 120 bytes. Control characters are shown as U+FFFD.
