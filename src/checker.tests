@@ -1,7 +1,7 @@
 // Compares all that's found in generated books with a model that's written from SPEC.md, and calls
 // none of the checker's code. Most of these books have several faults, so one that hid another
 // would show.
-import ./samples { faults, package_with }
+import ./samples { checked, faults, package_with }
 
 // Four things have ids, and 4 is an id that nothing has.
 type Id = Int where 0 <= it <= 4
@@ -12,9 +12,20 @@ table Format | media_type: Str {
   png        | "image/png"
 }
 
-data ModelItem { format: Format, exists: Bool, fallback: Id? }
+// The ways that an item can fail to be in the book, and some words of what's said about each.
+table Lack | href: Str                    | finding: Str {
+  missing  | "href='gone"                 | "error: the file EPUB/gone"
+  outside  | "href='../../a"              | "leads out of the book's folder"
+  absolute | "href='/a"                   | "begins with /, but has to be relative"
+  remote   | "href='https://example.org/" | "warning: https://example.org/"
+  no_href  | "properties='p"              | "error: <item> needs a value for href"
+}
 
-data ModelBook { items: [ModelItem; 4], refines: [Id?; 4], is_in_spine: [Bool; 5] }
+data ModelItem { format: Format, lack: Lack?, fallback: Id? }
+
+data ModelEntry { is_link: Bool, refines: Id? }
+
+data ModelBook { items: [ModelItem; 4], metadata: [ModelEntry; 4], is_in_spine: [Bool; 5] }
 
 // With four metadata entries from line 3, the items begin on line 8 and the spine on line 13.
 const first_meta_line = 3
@@ -24,11 +35,19 @@ const first_spine_line = 13
 fn ModelBook.source(self) -> Text {
   var metas = List<Text>(), items = List<Text>(), entries = List<Text>()
   for id, item in @items {
-    refines: Text = if @refines[id] is some(to) { "refines='#m{to}'" } else { "" }
-    metas.push("<meta {refines} id='m{id}' property='p'>v</meta>")
+    entry = @metadata[id]
+    refines: Text = if entry.refines is some(to) { "refines='#m{to}'" } else { "" }
+    metas.push(
+      if entry.is_link {
+        "<link {refines} id='m{id}' rel='record' href='record.xml'/>"
+      } else {
+        "<meta {refines} id='m{id}' property='p'>v</meta>"
+      }
+    )
+
     fallback: Text = if item.fallback is some(to) { "fallback='i{to}'" } else { "" }
-    href = "{if item.exists { "here" } else { "gone" }}{id}"
-    items.push("<item {fallback} id='i{id}' href='{href}' media-type='{item.format.media_type}'/>")
+    href = "{item.lack?.href else "href='here"}{id}'"
+    items.push("<item {fallback} id='i{id}' {href} media-type='{item.format.media_type}'/>")
   }
 
   for id, is_listed in @is_in_spine {
@@ -46,6 +65,12 @@ fn chain_from(start: Int, links: [Id?]) -> List<Int> {
   }
 
   chain
+}
+
+// Returns the item that a reader is shown for the item `id`.
+fn ModelBook.shown_for(self, id: Int) -> Int? {
+  chain_from(id, @items.map(item => item.fallback))
+    .first_where(each => @items[each].lack is none and @items[each].format != :png)
 }
 
 // A fault is its line and some words of its message.
@@ -82,17 +107,13 @@ fn link_faults(
 
 test "every fault that the model finds is reported, and no other" (model: ModelBook) {
   found = faults(model.source())
+  refines_links = model.metadata.map(entry => entry.refines)
   fallback_links = model.items.map(item => item.fallback)
-  var expected = link_faults("refinement", "m", first_meta_line, model.refines, found)
+  var expected = link_faults("refinement", "m", first_meta_line, refines_links, found)
     + link_faults("fallback", "i", first_item_line, fallback_links, found)
   for id, item in model.items {
-    if not item.exists {
-      expected.push((first_item_line + id, "gone{id} doesn't exist"))
-    }
-
-    passes = chain_from(id, fallback_links)
-      .any(each => model.items[each].exists and model.items[each].format != :png)
-    if model.is_in_spine[id] and not passes {
+    if item.lack is some(lack) { expected.push((first_item_line + id, lack.finding)) }
+    if model.is_in_spine[id] and model.shown_for(id) is none {
       expected.push((first_spine_line + id, "\"i{id}\" is unreadable"))
     }
   }
@@ -100,10 +121,30 @@ test "every fault that the model finds is reported, and no other" (model: ModelB
   if model.is_in_spine[4] { expected.push((first_spine_line + 4, "\"i4\" names no")) }
   expect found.size == expected.size
   for (line, words) in expected {
-    expect found.any(
-      each => each.starts_with("{line}:") and each.contains(": error: ") and each.contains(words)
-    )
+    expect found.any(each => each.starts_with("{line}:") and each.contains(words))
   }
+
+  // A remote item is only a warning, and all else is an error.
+  expect found.count(each => not each.contains(": error: "))
+    == model.items.count(item => item.lack == :remote)
+}
+
+test "the reading order shows the documents that the model finds" (model: ModelBook) {
+  var expected: List<Text> = ["1. nav -> EPUB/nav.xhtml"]
+  for id, is_listed in model.is_in_spine {
+    if not is_listed { continue }
+    shown: Text = if id == 4 {
+      "no such item"
+    } else if model.shown_for(id) is some(document) {
+      "EPUB/here{document}{if document == id { "" } else { " (by fallback)" }}"
+    } else {
+      "unreadable"
+    }
+
+    expected.push("{expected.size + 1}. i{id} -> {shown}")
+  }
+
+  expect checked(model.source()).links.of_kind(:spine) == expected
 }
 
 test "a slip in the XML hides no other fault" {

@@ -57,6 +57,22 @@ test "a cycle is found however its references are spelled" {
   ]
 }
 
+test "a cycle is found through a link, and through an element that may not refine" {
+  entries = [
+    meta("a", "#b"),
+    "<link refines='#a' id='b' rel='record' href='record.xml'/>",
+    "<link refines='#own' id='own' rel='record' href='record.xml'/>",
+    meta("c", "#ann"),
+    "<dc:creator refines='#c' id='ann'>Ann</dc:creator>",
+  ]
+  expect faults(package_with(metadata: entries.join("\n"))) == [
+    "3:1: error: refinement cycle: a (3:1) -> b (4:1) -> a",
+    "5:1: error: refinement cycle: own (5:1) -> own",
+    "6:1: error: refinement cycle: c (6:1) -> ann (7:1) -> c",
+    "7:13: error: only a <meta> or a <link> can refine something",
+  ]
+}
+
 test "a cycle is found in a collection's metadata" {
   collection =
     "<collection role='index'><metadata>\n{meta("a", "#a")}</metadata></collection></package>"

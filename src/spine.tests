@@ -44,6 +44,28 @@ test "an unreadable entry says why" {
     == ["4. photo -> unreadable", "5. lost -> no such item"]
 }
 
+test "an item whose href names no file isn't in the book, for itself or as a fallback" {
+  href =
+    each("../../a.xhtml", "%2e%2e/%2e%2e/a", "/a", `a\b`, "a?b", "a%", "a//b", ".", "data:,a", "")
+  items = [item("photo", "image/png", "a"), "<item href='{href}' id='a' media-type='{xhtml}'/>"]
+  source = package_with(manifest: items.join("\n"), spine: itemrefs(["a", "photo"]))
+  found = faults(source)
+  expect found[0].starts_with("6:7: error: ")
+  expect found[1..] == [
+    `8:1: error: spine entry "a" is unreadable: its file isn't in the book, and it has no fallback`,
+    `9:1: error: spine entry "photo" is unreadable: it isn't XHTML or SVG, and no fallback along its chain is an existing XHTML or SVG document`,
+  ]
+  expect checked(source).links.of_kind(:spine)[1..]
+    == ["2. a -> unreadable", "3. photo -> unreadable"]
+}
+
+test "an entry passes if its chain reaches a document, even one that's in a cycle" {
+  items = [item("photo", "image/png", "page"), item("page", xhtml, "photo")]
+  source = package_with(manifest: items.join("\n"), spine: itemrefs(["photo"]))
+  expect faults(source) == ["5:1: error: fallback cycle: photo (5:1) -> page (6:1) -> photo"]
+  expect checked(source).links.of_kind(:spine)[1] == "2. photo -> EPUB/page (by fallback)"
+}
+
 test "an entry names an item once, and is linear or not" {
   expect faults(package_with(spine: "<itemref idref='nav' linear='false'/>\n<itemref ref='nav'/>"))
     == [
