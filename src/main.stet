@@ -1,6 +1,8 @@
 // opfcheck [--quiet] BOOK
 //
 // Checks the package document of the EPUB 3.3 book that's unpacked in the folder BOOK.
+must terminate  // Rule 3: no book can keep a loop running.
+
 import cli
 import io
 import ./book { Book }
