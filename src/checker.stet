@@ -28,6 +28,10 @@ pub fn check_package(path: Str, file: [u8], absence_of: fn(Str) -> Absence?) -> 
 }
 
 pub fn check_book(edit book: Book) -> Report {
+  // Rule 4: no check asks what has been found so far, so none can stop or skip because of it.
+  claim never uses Findings.count
+  claim never uses Findings.lines
+
   var findings = Findings(), packages = List<FileReport>()
   rootfiles = container.rootfiles(book.read(container.path), edit findings) catch absence {
     findings.error(Position {}, "this file {absence}, so the package document can't be found")

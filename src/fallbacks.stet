@@ -13,6 +13,7 @@ pub fn follow(
   edit findings: Findings,
 ) -> Chains {
   claim terminates
+  claim findings.keeps(old findings)
 
   var next = List<Size?>.filled(manifest.items.size, none)
   for index, item in manifest.items {

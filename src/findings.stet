@@ -26,8 +26,13 @@ pub Finding is Shown {
   fn text(self) -> Text { "{@at}: {@severity.name}: {@message}" }
 }
 
-// Findings can only be added, so no check can withdraw what another has found.
-pub type Findings { pub readonly found: List<Finding> = [] }
+// `found` is private, so that a check can't look at what the others have found.
+pub type Findings { found: List<Finding> = [] }
+
+pub spec fn Findings.all(self) -> [Finding] { @found }
+
+// Each check claims this, so that none can withdraw what another has found.
+pub spec fn Findings.keeps(self, earlier: Findings) -> Bool { earlier.found.is_prefix_of(@found) }
 
 pub fn Findings.new() -> Findings { Findings {} }
 

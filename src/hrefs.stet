@@ -47,6 +47,8 @@ pub fn check(
   edit links: Links,
   edit findings: Findings,
 ) {
+  claim findings.keeps(old findings)
+
   for element in package.document.elements {
     if element.is_named(opf.namespace, "link") {
       check_link(package, element, absence_of, edit links, edit findings)

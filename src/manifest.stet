@@ -98,6 +98,8 @@ pub fn read(
   absence_of: fn(Str) -> Absence?,
   edit findings: Findings,
 ) -> Manifest {
+  claim findings.keeps(old findings)
+
   var items = List<Item>(), by_id = Map<Text, Size>(), by_place = Map<Place, Size>()
   for index in package.entries("manifest", "item", edit findings) {
     item = read_item(package, index, absence_of, edit findings)

@@ -91,6 +91,8 @@ fn check_unique_identifier(
 }
 
 pub fn check(package: Package, edit links: Links, edit findings: Findings) {
+  claim findings.keeps(old findings)
+
   sections = package.sections("metadata")
   section_at = package.element(sections.first() else return).at
   entries = sections.flat_map(section => package.element(section).children)

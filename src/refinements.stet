@@ -43,6 +43,7 @@ fn describe(element: Element) -> Text {
 
 pub fn follow(package: Package, manifest: Manifest, edit links: Links, edit findings: Findings) {
   claim terminates
+  claim findings.keeps(old findings)
 
   elements = package.document.elements
   descriptions = elements.map(describe)

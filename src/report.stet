@@ -13,7 +13,7 @@ fn Report.count(self, severity: Severity) -> Int {
 
 pub fn Report.passes(self) -> Bool {
   claim result == every file in @files {
-    every finding in file.findings.found { finding.severity == :warning }
+    every finding in file.findings.all() { finding.severity == :warning }
   }
 
   @count(:error) == 0

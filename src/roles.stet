@@ -103,6 +103,8 @@ fn follow(
 }
 
 pub fn check(package: Package, manifest: Manifest, edit links: Links, edit findings: Findings) {
+  claim findings.keeps(old findings)
+
   check_navigation(package, manifest, edit links, edit findings)
   check_cover(package, manifest, edit links, edit findings)
   for spine in package.sections("spine") {

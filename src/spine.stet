@@ -67,6 +67,7 @@ pub fn check(
   edit findings: Findings,
 ) {
   claim terminates
+  claim findings.keeps(old findings)
 
   shown = documents_shown(manifest.items, fallbacks)
   var first_uses = Map<Size, Position>(), has_linear_entry = false
