@@ -93,9 +93,8 @@ fn check_unique_identifier(
 pub fn check(package: Package, edit links: Links, edit findings: Findings) {
   claim findings.keeps(old findings)
 
-  sections = package.sections("metadata")
-  section_at = package.element(sections.first() else return).at
-  entries = sections.flat_map(section => package.element(section).children)
+  section_at = package.element(package.sections("metadata").first() else return).at
+  entries = package.children_of("metadata")
   for index in entries { check_entry(package.element(index), edit findings) }
   for name in ["identifier", "title", "language"] {
     if not entries.any(index => package.element(index).is_named(dublin_core, name)) {

@@ -5,15 +5,28 @@ import ./xml { Element }
 
 pub const namespace = "http://www.idpf.org/2007/opf"
 
-// `ids` gives the first element that has each id.
-pub data Package { path: Text, document: xml.Document, ids: Map<Text, Size> }
+// What a reference to `id` means: the first of these elements that has it.
+pub spec fn first_with_id(elements: [Element], id: Str) -> Int? {
+  elements.find_where(element => element.attribute("id") is some(given) and given.value == id)
+}
+
+pub type Package {
+  pub readonly path: Text,
+  pub readonly document: xml.Document,
+  pub readonly ids: Map<Text, Size>,
+}
+  claim every id: Text { @ids.get(id) == first_with_id(@document.elements, id) }
 
 const required_sections: List<Text> = ["metadata", "manifest", "spine"]
 const optional_sections: List<Text> = ["guide", "bindings", "collection"]
 
 fn index_ids(elements: [Element], edit findings: Findings) -> Map<Text, Size> {
+  claim every id: Text { result.get(id) == first_with_id(elements, id) }
+
   var ids = Map<Text, Size>()
   for index, element in elements {
+    invariant every id: Text { ids.get(id) == first_with_id(elements[..index], id) }
+
     id = element.attribute("id") else continue
     if not xml.is_plain_name(id.value) {
       findings.error(id.at, "id \"{id.value}\" isn't a valid XML name")
@@ -56,6 +69,7 @@ fn check_sections(document: xml.Document, edit findings: Findings) {
 // Returns none, having reported why, if the file can't be read as a package document.
 pub fn read(path: Str, file: [u8], edit findings: Findings) -> Package? {
   claim terminates
+  claim if result is some(package) { package.path == path }
 
   document = try xml.parse(file, edit findings)
   root = document.elements[0]
@@ -81,17 +95,41 @@ pub fn Package.sections(self, name: Str) -> List<Size> {
   @document.children_named(0, namespace, name)
 }
 
+// The elements in every section that's called `section`, in order.
+pub spec fn Package.contents(self, section: Str) -> [Size] {
+  elements = @document.elements
+  elements[0].children
+    .filter(child => elements[child].is_named(namespace, section))
+    .flat_map(parent => elements[parent].children)
+}
+
+pub fn Package.children_of(self, section: Str) -> List<Size> {
+  claim result == @contents(section)
+
+  @sections(section).flat_map(parent => @element(parent).children)
+}
+
+// Those of them that are called `name`.
+pub spec fn Package.listed(self, section: Str, name: Str) -> [Size] {
+  @contents(section).filter(child => @document.elements[child].is_named(namespace, name))
+}
+
 // Returns the elements in the section `section`, and reports any that aren't called `name`.
 pub fn Package.entries(self, section: Str, name: Str, edit findings: Findings) -> List<Size> {
+  claim result == @listed(section, name)
+  claim every entry in result { entry < @document.elements.size }
+
   var entries = List<Size>()
-  for parent in @sections(section) {
-    for child in @element(parent).children {
-      element = @element(child)
-      if element.is_named(namespace, name) {
-        entries.push(child)
-      } else {
-        findings.error(element.at, "<{element.tag}> doesn't belong in <{section}>")
-      }
+  children = @children_of(section)
+  for done, child in children {
+    invariant entries
+      == children[..done].filter(each => @document.elements[each].is_named(namespace, name))
+
+    element = @element(child)
+    if element.is_named(namespace, name) {
+      entries.push(child)
+    } else {
+      findings.error(element.at, "<{element.tag}> doesn't belong in <{section}>")
     }
   }
 

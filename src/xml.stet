@@ -19,7 +19,14 @@ pub data Element {
 }
 
 // The elements are in the order of their start tags, so the root is first. A child is an index.
-pub data Document { elements: List<Element> }
+pub type Document { pub readonly elements: List<Element> }
+  claim not @elements.is_empty() and has_every_child(@elements)
+
+spec fn has_every_child(elements: [Element]) -> Bool {
+  every element in elements {
+    every child in element.children { child < elements.size }
+  }
+}
 
 pub fn Element.is_named(self, namespace: Str, name: Str) -> Bool {
   @name == name and @namespace[..] == namespace
@@ -31,6 +38,11 @@ pub fn Element.is_one_of(self, namespace: Str, names: [Text]) -> Bool {
 
 // Trims the value, as the types of all the attributes that EPUB defines require.
 pub fn Element.attribute(self, name: Str) -> Attribute? {
+  claim (result is not none) == @attributes.has(name)
+  claim if result is some(found) {
+    found.value == @attributes[name].value.trim() and found.at == @attributes[name].at
+  }
+
   found = try @attributes.get(name)
   Attribute { value: found.value.trim(), at: found.at }
 }
@@ -52,6 +64,8 @@ type Reader {
   counted_bytes: Size = 0,
   counted_position: Position = Position {},
 }
+  claim has_every_child(@elements)
+  claim every index in @open { index < @elements.size }
 
 const spaces = ascii_set(" \t\n")
 const declaration_attributes: List<Text> = ["version", "encoding", "standalone"]
