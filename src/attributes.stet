@@ -11,8 +11,16 @@ pub fn required(element: Element, name: Str, edit findings: Findings) -> Attribu
   none
 }
 
+// Where `url` leads from the file at `base`, or none if it can't be resolved.
+pub spec fn target_of(base: Str, url: Attribute) -> urls.Target? {
+  if urls.resolve(base, url.value) returns target { target } else { none }
+}
+
 // Resolves the URL in the attribute `name`, as if it were in the file at `base`.
 pub fn resolve_url(base: Str, name: Str, url: Attribute, edit findings: Findings) -> urls.Target? {
+  claim result == target_of(base, url)
+  claim findings.keeps(old findings) and (result is not none or findings.has_error(url.at))
+
   target = urls.resolve(base, url.value) catch problem {
     findings.error(url.at, "{name} \"{url.value}\" {problem.reason}")
     return none

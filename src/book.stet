@@ -26,6 +26,9 @@ pub Absence is Shown {
   }
 }
 
+// The checks call `absence_of` through this, so that their claims can say what it answered.
+pub fn look_up(path: Str, absence_of: fn(Str) -> Absence?) -> Absence? { absence_of(path) }
+
 // The names in one folder.
 type Listing { names: Set<Text>, by_loose_key: Map<Text, Text> }
 

@@ -1,6 +1,6 @@
 // The manifest's items, and whether their files are there.
 import ./attributes
-import ./book { Absence }
+import ./book { Absence, look_up }
 import ./findings { Findings, excerpt }
 import ./opf { Package }
 import ./urls { Place }
@@ -14,8 +14,56 @@ pub data Item {
   is_in_book: Bool,  // its file was opened
 }
 
+// What a reference to an item means: the first one that has the id.
+pub spec fn item_named(items: [Item], id: Str) -> Int? {
+  if id.is_empty() { none } else { items.find_where(item => item.id == id) }
+}
+
 // The maps give the first item that has each id and each place.
-pub data Manifest { items: List<Item>, by_id: Map<Text, Size>, by_place: Map<Place, Size> }
+pub type Manifest {
+  pub readonly items: List<Item>,
+  pub readonly by_id: Map<Text, Size>,
+  pub readonly by_place: Map<Place, Size>,
+}
+  claim every id: Text { @by_id.get(id) == item_named(@items, id) }
+  claim every place: Place {
+    @by_place.get(place) == @items.find_where(item => item.place == place)
+  }
+
+// The item says what its element's attributes do, and only a local file can be in the book.
+pub spec fn Item.is_of(self, package: Package) -> Bool {
+  package.document.elements.get(@element) is some(element)
+    and @id == (element.attribute("id")?.value else "")
+    and @media_type == essence_of(element.attribute("media-type")?.value else "")
+    and @place == href_place(package, element)
+    and (if @is_in_book { @place is some(:local(_)) })
+}
+
+spec fn href_place(package: Package, element: Element) -> Place? {
+  href = try element.attribute("href")
+  if href.value.is_empty() { none } else { attributes.target_of(package.path, href)?.place }
+}
+
+// There's an item for each <item> in the package's manifest, in order, and for nothing else.
+pub spec fn Manifest.is_of(self, package: Package) -> Bool {
+  @items.map(item => item.element) == package.listed("manifest", "item")
+    and every item in @items { item.is_of(package) }
+}
+
+// Whether a local file counts as in the book is what the disk answered for its path.
+pub spec fn Item.was_looked_up(self) -> Bool {
+  if @place is some(:local(path)) {
+    if @is_in_book { look_up(path) returned none } else { look_up(path) returned some(_) }
+  }
+}
+
+// An href that can't be resolved is an error, and so is one whose local file isn't there.
+pub spec fn Item.has_href_checked(self, package: Package, findings: Findings) -> Bool {
+  if package.document.elements.get(@element) is some(element)
+      and element.attribute("href") is some(href) {
+    @is_in_book or @place is some(:remote(_)) or findings.has_error(href.at)
+  }
+}
 
 pub const xhtml = "application/xhtml+xml"
 pub const svg = "image/svg+xml"
@@ -30,9 +78,11 @@ fn is_token(text: Str) -> Bool {
   not text.is_empty() and text.skip(0, token_chars) == text.size
 }
 
+fn essence_of(media_type: Str) -> Text { media_type.cut(';').0.trim().lower_ascii() }
+
 fn read_media_type(element: Element, edit findings: Findings) -> Text {
   declared = attributes.required(element, "media-type", edit findings) else return ""
-  essence = declared.value.cut(';').0.trim().lower_ascii()
+  essence = essence_of(declared.value)
   if not (essence.cut('/') is (kind, some(subtype)) and is_token(kind) and is_token(subtype)) {
     findings.error(declared.at, "media-type \"{declared.value}\" isn't of the form type/subtype")
   }
@@ -53,6 +103,10 @@ fn read_item(
   absence_of: fn(Str) -> Absence?,
   edit findings: Findings,
 ) -> Item {
+  claim result.element == index and result.is_of(package)
+  claim result.was_looked_up()
+  claim findings.keeps(old findings) and result.has_href_checked(package, findings)
+
   element = package.element(index)
   attributes.allow_only(
     element,
@@ -74,7 +128,7 @@ fn read_item(
         findings.error(href.at, "the manifest can't list {path}, which is part of the packaging")
       }
 
-      if absence_of(path) is some(absence) {
+      if look_up(path, absence_of) is some(absence) {
         findings.error(href.at, "the file {path} {absence}")
       } else {
         item.is_in_book = true
@@ -99,6 +153,9 @@ pub fn read(
   edit findings: Findings,
 ) -> Manifest {
   claim findings.keeps(old findings)
+  claim result.is_of(package)
+  claim every item in result.items { item.was_looked_up() }
+  claim every item in result.items { item.has_href_checked(package, findings) }
 
   var items = List<Item>(), by_id = Map<Text, Size>(), by_place = Map<Place, Size>()
   for index in package.entries("manifest", "item", edit findings) {
@@ -127,6 +184,9 @@ pub fn Manifest.find(
   reference: Attribute,
   edit findings: Findings,
 ) -> Size? {
+  claim result == item_named(@items, reference.value)
+  claim findings.keeps(old findings) and (result is not none or findings.has_error(reference.at))
+
   if @by_id.get(reference.value) is some(item) { return item }
   var message = "{name} \"{reference.value}\" names no manifest item"
   if package.ids.get(reference.value) is some(other) {
