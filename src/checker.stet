@@ -21,7 +21,7 @@ pub fn check_package(path: Str, file: [u8], absence_of: fn(Str) -> Absence?) -> 
   items = manifest.read(package, absence_of, edit findings)
   chains = fallbacks.follow(package, items, edit links, edit findings)
   spine.check(package, items, chains, edit links, edit findings)
-  refinements.follow(package, items, edit links, edit findings)
+  _ = refinements.follow(package, items, edit links, edit findings)
   roles.check(package, items, edit links, edit findings)
   hrefs.check(package, items, absence_of, edit links, edit findings)
   FileReport { path, findings, links }

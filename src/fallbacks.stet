@@ -2,8 +2,45 @@
 import ./chains { Chains }
 import ./findings { Findings }
 import ./links { Links }
-import ./manifest { Manifest }
+import ./manifest { Item, Manifest, item_named }
 import ./opf { Package }
+import ./xml { Attribute }
+
+spec fn fallback_of(package: Package, item: Item) -> Attribute? {
+  (try package.document.elements.get(item.element)).attribute("fallback")
+}
+
+// Each item leads to the one that its `fallback` names, and otherwise nowhere.
+pub spec fn are_given(package: Package, manifest: Manifest, chains: Chains) -> Bool {
+  chains.next.size == manifest.items.size and every index, item in manifest.items {
+    if fallback_of(package, item) is some(fallback) {
+      chains.next[index] == item_named(manifest.items, fallback.value)
+    } else {
+      chains.next[index] is none
+    }
+  }
+}
+
+// A fallback that names no item is an error.
+pub spec fn are_checked(package: Package, manifest: Manifest, findings: Findings) -> Bool {
+  every item in manifest.items {
+    if fallback_of(package, item) is some(fallback) {
+      item_named(manifest.items, fallback.value) is not none or findings.has_error(fallback.at)
+    }
+  }
+}
+
+pub spec fn cycles_are_rejected(
+  package: Package,
+  manifest: Manifest,
+  chains: Chains,
+  findings: Findings,
+) -> Bool {
+  chains.cycles() returns _ and every cycle in chains.cycles() {
+    manifest.elements_of(cycle) returns _
+      and package.rejects_cycle("fallback", manifest.elements_of(cycle), findings)
+  }
+}
 
 // Returns the chains, whose nodes are the manifest's items. A broken fallback ends its chain.
 pub fn follow(
@@ -14,6 +51,12 @@ pub fn follow(
 ) -> Chains {
   claim terminates
   claim findings.keeps(old findings)
+  claim are_given(package, manifest, result)
+  claim are_checked(package, manifest, findings)
+
+  // Rule 2: each cycle is reported, and there are no other reports of one.
+  claim cycles_are_rejected(package, manifest, result, findings)
+  claim Package.report_cycle.calls.size == result.cycles().size
 
   var next = List<Size?>.filled(manifest.items.size, none)
   for index, item in manifest.items {
@@ -24,11 +67,7 @@ pub fn follow(
 
   chains = Chains { next }
   for cycle in chains.cycles() {
-    package.report_cycle(
-      "fallback",
-      cycle.map(member => manifest.items[member].element),
-      edit findings,
-    )
+    package.report_cycle("fallback", manifest.elements_of(cycle), edit findings)
   }
 
   chains

@@ -38,6 +38,12 @@ pub spec fn Findings.has_error(self, at: Position) -> Bool {
   any finding in @found { finding.at == at and finding.severity == :error }
 }
 
+pub spec fn Findings.has_message(self, at: Position, message: Str) -> Bool {
+  any finding in @found {
+    finding.at == at and finding.severity == :error and finding.message == message
+  }
+}
+
 pub fn Findings.new() -> Findings { Findings {} }
 
 pub fn Findings.error(edit self, at: Position, message: Str) {

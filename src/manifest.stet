@@ -30,6 +30,10 @@ pub type Manifest {
     @by_place.get(place) == @items.find_where(item => item.place == place)
   }
 
+pub spec fn Manifest.lists(self, place: Place) -> Bool {
+  any item in @items { item.place == place }
+}
+
 // The item says what its element's attributes do, and only a local file can be in the book.
 pub spec fn Item.is_of(self, package: Package) -> Bool {
   package.document.elements.get(@element) is some(element)
@@ -196,6 +200,13 @@ pub fn Manifest.find(
 
   findings.error(reference.at, message)
   none
+}
+
+pub fn Manifest.elements_of(self, items: [Size]) -> List<Size> {
+  claim result.size == items.size
+  claim every at, item in items { result[at] == @items[item].element }
+
+  items.map(item => @items[item].element)
 }
 
 pub fn Item.label(self) -> Text {

@@ -137,11 +137,26 @@ pub fn Package.entries(self, section: Str, name: Str, edit findings: Findings) -
 }
 
 // Every member of a cycle has an id, since another member names it.
-pub fn Package.report_cycle(self, kind: Str, members: [Size], edit findings: Findings) {
+pub fn Package.cycle_message(self, kind: Str, members: [Size]) -> Text {
   elements = members.map(member => @element(member))
   ids = elements.map(
     element => (element.attribute("id") else panic("it was found by its id")).value
   )
   steps = List.filled_by(ids.size, at => "{ids[at]} ({elements[at].at})")
-  findings.error(elements[0].at, "{kind} cycle: {steps.join(" -> ")} -> {ids[0]}")
+  "{kind} cycle: {steps.join(" -> ")} -> {ids[0]}"
+}
+
+// There's an error at the cycle's first member, whose message is made from just these members.
+pub spec fn Package.rejects_cycle(self, kind: Str, members: [Size], findings: Findings) -> Bool {
+  members.first() is some(first)
+    and @document.elements.get(first) is some(element)
+    and @cycle_message(kind, members) returns _
+    and findings.has_message(element.at, @cycle_message(kind, members))
+}
+
+pub fn Package.report_cycle(self, kind: Str, members: [Size], edit findings: Findings) {
+  claim findings.keeps(old findings) and findings.all().size == (old findings).all().size + 1
+  claim @rejects_cycle(kind, members, findings)
+
+  findings.error(@element(members[0]).at, @cycle_message(kind, members))
 }
