@@ -5,6 +5,17 @@ import ./urls
 import ./xml { Attribute, Element }
 
 pub fn required(element: Element, name: Str, edit findings: Findings) -> Attribute? {
+  claim findings.keeps(old findings)
+  claim if element.attribute(name) is some(given) {
+    if given.value.is_empty() {
+      result is none and findings.has_error(given.at)
+    } else {
+      result == given
+    }
+  } else {
+    result is none and findings.has_error(element.at)
+  }
+
   found = element.attribute(name)
   if found is some(attribute) and not attribute.value.is_empty() { return attribute }
   findings.error(found?.at else element.at, "<{element.tag}> needs a value for {name}")
@@ -36,6 +47,8 @@ pub fn resolve_url(base: Str, name: Str, url: Attribute, edit findings: Findings
 // A misspelled attribute, such as fallbak, would otherwise drop a link without a word. Prefixed
 // attributes belong to other vocabularies, and are let through.
 pub fn allow_only(element: Element, names: [Str], edit findings: Findings) {
+  claim findings.keeps(old findings)
+
   for name, attribute in element.attributes {
     if not (names.has(name) or name == "xmlns" or name.has(':')) {
       findings.error(attribute.at, "<{element.name}> has no attribute called {name}")

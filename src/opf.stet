@@ -118,6 +118,7 @@ pub spec fn Package.listed(self, section: Str, name: Str) -> [Size] {
 pub fn Package.entries(self, section: Str, name: Str, edit findings: Findings) -> List<Size> {
   claim result == @listed(section, name)
   claim every entry in result { entry < @document.elements.size }
+  claim findings.keeps(old findings)
 
   var entries = List<Size>()
   children = @children_of(section)

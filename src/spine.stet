@@ -3,12 +3,54 @@ import ./attributes
 import ./chains { Chains }
 import ./findings { Findings, Position }
 import ./links { Links }
-import ./manifest { Item, Manifest }
+import ./manifest { Item, Manifest, item_named }
 import ./opf { Package }
+import ./xml { Element }
 
 // SPEC.md's words, kept apart from the code that they judge.
 spec fn is_existing_content_document(item: Item) -> Bool {
   item.is_in_book and item.media_type is "application/xhtml+xml" | "image/svg+xml"
+}
+
+spec fn is_readable(items: [Item], fallbacks: Chains, entry: Int) -> Bool {
+  any document, item in items {
+    is_existing_content_document(item) and fallbacks.leads_to(entry, document)
+  }
+}
+
+// Rule 1: an <itemref> names an item that's readable, or else an error says what's wrong.
+spec fn is_checked(
+  package: Package,
+  items: [Item],
+  fallbacks: Chains,
+  itemref: Element,
+  findings: Findings,
+) -> Bool {
+  idref = itemref.attribute("idref") else return findings.has_error(itemref.at)
+  entry = item_named(items, idref.value) else return findings.has_error(idref.at)
+  is_readable(items, fallbacks, entry)
+    or is_called_unreadable(package, items[entry], itemref.at, findings)
+}
+
+spec fn is_called_unreadable(
+  package: Package,
+  item: Item,
+  at: Position,
+  findings: Findings,
+) -> Bool {
+  why_unreadable(package, item) returns _
+    and findings.has_message(at, why_unreadable(package, item))
+}
+
+pub spec fn entries_are_checked(
+  package: Package,
+  manifest: Manifest,
+  fallbacks: Chains,
+  findings: Findings,
+) -> Bool {
+  every index in package.listed("spine", "itemref") {
+    is_checked(package, manifest.items, fallbacks, package.document.elements[index], findings)
+  }
 }
 
 // Returns, for each item, the first existing content document along its fallback chain.
@@ -37,20 +79,30 @@ fn documents_shown(items: [Item], fallbacks: Chains) -> List<Size?> {
   fallbacks.first_goals(items.map(item => item.is_in_book and item.is_content_document()))
 }
 
-fn why_unreadable(item: Item, has_fallback: Bool) -> Text {
+fn why_unreadable(package: Package, item: Item) -> Text {
   reason = if item.is_content_document() {
     "its file isn't in the book"
   } else {
     "it isn't XHTML or SVG"
   }
 
-  rest = if has_fallback {
+  rest = if package.element(item.element).attributes.has("fallback") {
     "no fallback along its chain is an existing XHTML or SVG document"
   } else {
     "it has no fallback"
   }
 
   "spine entry \"{item.id}\" is unreadable: {reason}, and {rest}"
+}
+
+fn report_unreadable(
+  package: Package,
+  items: [Item],
+  entry: Size,
+  at: Position,
+  edit findings: Findings,
+) {
+  findings.error(at, why_unreadable(package, items[entry]))
 }
 
 fn describe_entry(items: [Item], entry: Size, shown: Size?) -> Text {
@@ -68,10 +120,27 @@ pub fn check(
 ) {
   claim terminates
   claim findings.keeps(old findings)
+  claim entries_are_checked(package, manifest, fallbacks, findings)
+
+  // An entry is only called unreadable if the item that it names is.
+  claim before report_unreadable(_, _, entry, at, _) {
+    not is_readable(manifest.items, fallbacks, entry)
+      and any index in package.listed("spine", "itemref") {
+        itemref = package.document.elements[index]
+        itemref.at == at
+          and itemref.attribute("idref") is some(idref)
+          and item_named(manifest.items, idref.value) == entry
+      }
+  }
 
   shown = documents_shown(manifest.items, fallbacks)
   var first_uses = Map<Size, Position>(), has_linear_entry = false
-  for number, index in package.entries("spine", "itemref", edit findings) {
+  itemrefs = package.entries("spine", "itemref", edit findings)
+  for number, index in itemrefs {
+    invariant every earlier in itemrefs[..number] {
+      is_checked(package, manifest.items, fallbacks, package.document.elements[earlier], findings)
+    }
+
     element = package.element(index)
     attributes.allow_only(element, ["id", "idref", "linear", "properties"], edit findings)
     attributes.check_choice(element, "linear", ["yes", "no"], edit findings)
@@ -86,10 +155,7 @@ pub fn check(
       item = manifest.items[entry]
       links.add(:spine, label, describe_entry(manifest.items, entry, shown[entry]))
       if shown[entry] is none {
-        findings.error(
-          element.at,
-          why_unreadable(item, package.element(item.element).attributes.has("fallback")),
-        )
+        report_unreadable(package, manifest.items, entry, element.at, edit findings)
       }
 
       if first_uses.get(entry) is some(first) {
