@@ -24,8 +24,8 @@ pub spec fn are_given(package: Package, manifest: Manifest, chains: Chains) -> B
 // A fallback that names no item is an error.
 pub spec fn are_checked(package: Package, manifest: Manifest, findings: Findings) -> Bool {
   every item in manifest.items {
-    if fallback_of(package, item) is some(fallback) {
-      item_named(manifest.items, fallback.value) is not none or findings.has_error(fallback.at)
+    if package.document.elements.get(item.element) is some(element) {
+      manifest.has_checked(element, "fallback", findings)
     }
   }
 }

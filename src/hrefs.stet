@@ -1,11 +1,67 @@
 // The hrefs outside the manifest: those of <link>s, and of the references in EPUB 2's <guide>.
 import ./attributes
-import ./book { Absence }
+import ./book { Absence, look_up }
 import ./findings { Findings }
 import ./links { Links }
 import ./manifest { Manifest }
 import ./opf { Package }
-import ./xml { Element }
+import ./xml { Attribute, Element }
+
+// It can't be resolved, or it asks for an element that this document doesn't have.
+spec fn is_broken(package: Package, href: Attribute) -> Bool {
+  target = attributes.target_of(package.path, href) else return true
+  target.place is :local(path)
+    and path == package.path
+    and target.fragment is some(id)
+    and opf.first_with_id(package.document.elements, id) is none
+}
+
+spec fn local_path(package: Package, href: Attribute) -> Text? {
+  target = try attributes.target_of(package.path, href)
+  if target.place is :local(path) { path } else { none }
+}
+
+spec fn link_href(element: Element) -> Attribute? {
+  if element.is_named(opf.namespace, "link") { element.attribute("href") } else { none }
+}
+
+// A link's href is an error if it's broken.
+spec fn link_is_checked(package: Package, element: Element, findings: Findings) -> Bool {
+  if link_href(element) is some(href) and is_broken(package, href) { findings.has_error(href.at) }
+}
+
+// It's also an error if it names a local file that the disk doesn't have.
+spec fn link_was_looked_up(package: Package, element: Element, findings: Findings) -> Bool {
+  if link_href(element) is some(href) and local_path(package, href) is some(path) {
+    look_up(path) returned none or findings.has_error(href.at)
+  }
+}
+
+// A guide's href is an error unless it names a file in the manifest.
+spec fn guide_reference_is_checked(
+  package: Package,
+  manifest: Manifest,
+  reference: Element,
+  findings: Findings,
+) -> Bool {
+  href = reference.attribute("href") else return true
+  findings.has_error(href.at)
+    or (attributes.target_of(package.path, href) is some(target) and manifest.lists(target.place))
+}
+
+pub spec fn links_are_checked(package: Package, findings: Findings) -> Bool {
+  every element in package.document.elements { link_is_checked(package, element, findings) }
+}
+
+pub spec fn links_were_looked_up(package: Package, findings: Findings) -> Bool {
+  every element in package.document.elements { link_was_looked_up(package, element, findings) }
+}
+
+pub spec fn guide_is_checked(package: Package, manifest: Manifest, findings: Findings) -> Bool {
+  every index in package.listed("guide", "reference") {
+    guide_reference_is_checked(package, manifest, package.document.elements[index], findings)
+  }
+}
 
 // A link may lead to a file that the manifest doesn't list, such as an ONIX record.
 fn check_link(
@@ -15,11 +71,18 @@ fn check_link(
   edit links: Links,
   edit findings: Findings,
 ) {
+  claim findings.keeps(old findings)
+  claim link_is_checked(package, link, findings)
+  claim link_was_looked_up(package, link, findings)
+
   href = attributes.required(link, "href", edit findings) else return
   target = attributes.resolve_url(package.path, "href", href, edit findings) else return
   links.add(:other, "link {link.attribute("rel")?.value else "(no rel)"}", "{target.place}")
   :local(path) = target.place else return
-  if absence_of(path) is some(absence) { findings.error(href.at, "the file {path} {absence}") }
+  if look_up(path, absence_of) is some(absence) {
+    findings.error(href.at, "the file {path} {absence}")
+  }
+
   if path == package.path and target.fragment is some(id) and not package.ids.has(id) {
     findings.error(href.at, "href \"{href.value}\" names no element")
   }
@@ -32,6 +95,9 @@ fn check_guide_reference(
   edit links: Links,
   edit findings: Findings,
 ) {
+  claim findings.keeps(old findings)
+  claim guide_reference_is_checked(package, manifest, reference, findings)
+
   href = attributes.required(reference, "href", edit findings) else return
   target = attributes.resolve_url(package.path, "href", href, edit findings) else return
   links.add(:other, "guide {reference.attribute("type")?.value else "reference"}", "{target.place}")
@@ -48,14 +114,32 @@ pub fn check(
   edit findings: Findings,
 ) {
   claim findings.keeps(old findings)
+  claim links_are_checked(package, findings)
+  claim links_were_looked_up(package, findings)
+  claim guide_is_checked(package, manifest, findings)
 
-  for element in package.document.elements {
+  for done, element in package.document.elements {
+    invariant every earlier in package.document.elements[..done] {
+      link_is_checked(package, earlier, findings)
+    }
+
+    invariant every earlier in package.document.elements[..done] {
+      link_was_looked_up(package, earlier, findings)
+    }
+
     if element.is_named(opf.namespace, "link") {
       check_link(package, element, absence_of, edit links, edit findings)
     }
   }
 
-  for index in package.entries("guide", "reference", edit findings) {
+  spec after_links = findings
+  references = package.entries("guide", "reference", edit findings)
+  for done, index in references {
+    invariant findings.keeps(after_links)
+    invariant every earlier in references[..done] {
+      guide_reference_is_checked(package, manifest, package.document.elements[earlier], findings)
+    }
+
     check_guide_reference(package, manifest, package.element(index), edit links, edit findings)
   }
 }

@@ -180,6 +180,12 @@ pub fn read(
   Manifest { items, by_id, by_place }
 }
 
+// If the element has the attribute `name`, that names an item or is an error.
+pub spec fn Manifest.has_checked(self, element: Element, name: Str, findings: Findings) -> Bool {
+  reference = element.attribute(name) else return true
+  item_named(@items, reference.value) is not none or findings.has_error(reference.at)
+}
+
 // Returns the item that the attribute `name` refers to, or reports that there's none.
 pub fn Manifest.find(
   self,

@@ -67,12 +67,37 @@ fn check_modified_date(
   }
 }
 
+spec fn names_identifier(package: Package, entries: [Size], id: Str) -> Bool {
+  any index in entries {
+    package.document.elements.get(index) is some(element)
+      and element.is_named(dublin_core, "identifier")
+      and element.attribute("id") is some(given)
+      and given.value == id
+  }
+}
+
+// A unique-identifier that names no <dc:identifier> is an error. With no <metadata>, that's the
+// only error.
+pub spec fn identifier_is_checked(package: Package, findings: Findings) -> Bool {
+  elements = package.document.elements
+  if (any child in elements[0].children { elements[child].is_named(opf.namespace, "metadata") })
+      and elements[0].attribute("unique-identifier") is some(reference) {
+    names_identifier(package, package.contents("metadata"), reference.value)
+      or findings.has_error(reference.at)
+  }
+}
+
 fn check_unique_identifier(
   package: Package,
   entries: [Size],
   edit links: Links,
   edit findings: Findings,
 ) {
+  claim findings.keeps(old findings)
+  claim if package.document.elements[0].attribute("unique-identifier") is some(reference) {
+    names_identifier(package, entries, reference.value) or findings.has_error(reference.at)
+  }
+
   reference =
     attributes.required(package.element(0), "unique-identifier", edit findings) else return
   for index in entries {
@@ -92,6 +117,7 @@ fn check_unique_identifier(
 
 pub fn check(package: Package, edit links: Links, edit findings: Findings) {
   claim findings.keeps(old findings)
+  claim identifier_is_checked(package, findings)
 
   section_at = package.element(package.sections("metadata").first() else return).at
   entries = package.children_of("metadata")

@@ -1,7 +1,7 @@
 // The items that a package picks out for a job: navigation, the cover and narration.
 import ./findings { Findings }
 import ./links { Links }
-import ./manifest { Item, Manifest, xhtml }
+import ./manifest { Item, Manifest, item_named, xhtml }
 import ./opf { Package }
 import ./xml { Attribute }
 
@@ -91,6 +91,9 @@ fn follow(
   reference: Attribute,
   edit findings: Findings,
 ) -> Text {
+  claim findings.keeps(old findings)
+  claim item_named(manifest.items, reference.value) is not none or findings.has_error(reference.at)
+
   found = manifest.find(package, kind.attribute, reference, edit findings)
   if found is some(item) and manifest.items[item].media_type != kind.media_type {
     findings.error(
@@ -102,17 +105,46 @@ fn follow(
   manifest.label_of(found, reference)
 }
 
+// A spine's toc or an item's media-overlay is an error if it names no item.
+pub spec fn are_checked(package: Package, manifest: Manifest, findings: Findings) -> Bool {
+  elements = package.document.elements
+  (every child in elements[0].children {
+    if elements[child].is_named(opf.namespace, "spine") {
+      manifest.has_checked(elements[child], "toc", findings)
+    }
+  })
+    and every item in manifest.items {
+      if elements.get(item.element) is some(element) {
+        manifest.has_checked(element, "media-overlay", findings)
+      }
+    }
+}
+
 pub fn check(package: Package, manifest: Manifest, edit links: Links, edit findings: Findings) {
   claim findings.keeps(old findings)
+  claim are_checked(package, manifest, findings)
 
   check_navigation(package, manifest, edit links, edit findings)
   check_cover(package, manifest, edit links, edit findings)
-  for spine in package.sections("spine") {
+  spines = package.sections("spine")
+  for done, spine in spines {
+    invariant every earlier in spines[..done] {
+      manifest.has_checked(package.document.elements[earlier], "toc", findings)
+    }
+
     toc = package.element(spine).attribute("toc") else continue
     links.add(:other, "toc", follow(package, manifest, :ncx, toc, edit findings))
   }
 
-  for item in manifest.items {
+  spec after_spines = findings
+  for done, item in manifest.items {
+    invariant findings.keeps(after_spines)
+    invariant every earlier in manifest.items[..done] {
+      if package.document.elements.get(earlier.element) is some(element) {
+        manifest.has_checked(element, "media-overlay", findings)
+      }
+    }
+
     overlay = package.element(item.element).attribute("media-overlay") else continue
     links.add(
       :other,
