@@ -146,6 +146,10 @@ pub spec fn Chains.returns_to_itself(self, node: Int) -> Bool {
   any steps: Steps { steps.count > 0 and @after(node, steps.count) == node }
 }
 
+pub spec fn Chains.has_no_cycle(self) -> Bool {
+  every node in 0..@next.size { not @returns_to_itself(node) }
+}
+
 // Each member names the next, and the last names the first.
 pub spec fn Chains.is_cycle(self, members: [Size]) -> Bool {
   members.size > 0 and members.all_distinct(member => member) and @is_trail(members, members[0])

@@ -5,18 +5,73 @@ import ./fallbacks
 import ./findings { Findings, Position }
 import ./hrefs
 import ./links { Links }
-import ./manifest
+import ./manifest { Manifest }
 import ./metadata
-import ./opf
+import ./opf { Package }
 import ./refinements
 import ./report { FileReport, Report }
 import ./roles
 import ./spine
 
-// `absence_of` says why a path isn't a readable file in the book, or returns none if it is one.
-pub fn check_package(path: Str, file: [u8], absence_of: fn(Str) -> Absence?) -> FileReport {
-  var findings = Findings(), links = Links()
-  package = opf.read(path, file, edit findings) else return FileReport { path, findings }
+// The items are those that the package lists, and they're in the book if the disk said so.
+spec fn are_items_of(package: Package, items: Manifest) -> Bool {
+  items.is_of(package) and every item in items.items { item.was_looked_up() }
+}
+
+// Rule 4: each broken reference has an error of its own, whatever else is wrong.
+spec fn references_are_checked(package: Package, items: Manifest, findings: Findings) -> Bool {
+  metadata.identifier_is_checked(package, findings)
+    and (every item in items.items { item.has_href_checked(package, findings) })
+    and fallbacks.are_checked(package, items, findings)
+    and refinements.are_checked(package, items, findings)
+    and roles.are_checked(package, items, findings)
+    and hrefs.links_are_checked(package, findings)
+    and hrefs.links_were_looked_up(package, findings)
+    and hrefs.guide_is_checked(package, items, findings)
+}
+
+fn check_contents(
+  package: Package,
+  absence_of: fn(Str) -> Absence?,
+  edit links: Links,
+  edit findings: Findings,
+) {
+  claim findings.keeps(old findings)
+  claim any manifest.read returned items {
+    are_items_of(package, items) and references_are_checked(package, items, findings)
+  }
+
+  // Rules 1 and 2: the chains are those that the attributes give, and each unreadable entry and
+  // each cycle has an error.
+  claim any manifest.read returned items {
+    any fallbacks.follow returned chains {
+      fallbacks.are_given(package, items, chains)
+        and spine.entries_are_checked(package, items, chains, findings)
+        and fallbacks.cycles_are_rejected(package, items, chains, findings)
+    }
+  }
+
+  claim any refinements.follow returned chains {
+    refinements.are_given(package, chains)
+      and refinements.cycles_are_rejected(package, chains, findings)
+  }
+
+  // The harm: a package with no error never leaves a reader with nothing to show, or going round in
+  // circles.
+  claim any manifest.read returned items {
+    any fallbacks.follow returned chains {
+      fallbacks.are_given(package, items, chains)
+        and (if findings.has_no_errors() {
+          spine.can_be_read_through(package, items, chains) and chains.has_no_cycle()
+        })
+    }
+  }
+
+  claim any refinements.follow returned chains {
+    refinements.are_given(package, chains)
+      and (if findings.has_no_errors() { chains.has_no_cycle() })
+  }
+
   metadata.check(package, edit links, edit findings)
   items = manifest.read(package, absence_of, edit findings)
   chains = fallbacks.follow(package, items, edit links, edit findings)
@@ -24,6 +79,36 @@ pub fn check_package(path: Str, file: [u8], absence_of: fn(Str) -> Absence?) -> 
   _ = refinements.follow(package, items, edit links, edit findings)
   roles.check(package, items, edit links, edit findings)
   hrefs.check(package, items, absence_of, edit links, edit findings)
+  prove are_items_of(package, items)
+  prove metadata.identifier_is_checked(package, findings)
+  prove every item in items.items { item.has_href_checked(package, findings) }
+  prove fallbacks.are_checked(package, items, findings)
+  prove refinements.are_checked(package, items, findings)
+  prove roles.are_checked(package, items, findings)
+  prove spine.entries_are_checked(package, items, chains, findings)
+  prove fallbacks.cycles_are_rejected(package, items, chains, findings)
+}
+
+// `absence_of` says why a path isn't a readable file in the book, or returns none if it is one.
+pub fn check_package(path: Str, file: [u8], absence_of: fn(Str) -> Absence?) -> FileReport {
+  // Unless the file can't be read as a package, which is an error, all of it is checked.
+  claim any opf.read(base, bytes, after_reading) returned read {
+    base == path
+      and bytes == file
+      and result.path == path
+      and result.findings.keeps(after_reading)
+      and if read is some(package) {
+        any check_contents(checked, _, _, found) returned _ {
+          identical(checked, package) and result.findings.keeps(found)
+        }
+      } else {
+        not result.findings.has_no_errors()
+      }
+  }
+
+  var findings = Findings(), links = Links()
+  package = opf.read(path, file, edit findings) else return FileReport { path, findings }
+  check_contents(package, absence_of, edit links, edit findings)
   FileReport { path, findings, links }
 }
 

@@ -34,6 +34,10 @@ pub spec fn Findings.all(self) -> [Finding] { @found }
 // Each check claims this, so that none can withdraw what another has found.
 pub spec fn Findings.keeps(self, earlier: Findings) -> Bool { earlier.found.is_prefix_of(@found) }
 
+pub spec fn Findings.has_no_errors(self) -> Bool {
+  every finding in @found { finding.severity == :warning }
+}
+
 pub spec fn Findings.has_error(self, at: Position) -> Bool {
   any finding in @found { finding.at == at and finding.severity == :error }
 }

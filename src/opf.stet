@@ -70,6 +70,7 @@ fn check_sections(document: xml.Document, edit findings: Findings) {
 pub fn read(path: Str, file: [u8], edit findings: Findings) -> Package? {
   claim terminates
   claim if result is some(package) { package.path == path }
+  claim result is not none or not findings.has_no_errors()
 
   document = try xml.parse(file, edit findings)
   root = document.elements[0]

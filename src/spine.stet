@@ -53,6 +53,14 @@ pub spec fn entries_are_checked(
   }
 }
 
+pub spec fn can_be_read_through(package: Package, manifest: Manifest, fallbacks: Chains) -> Bool {
+  every index in package.listed("spine", "itemref") {
+    package.document.elements[index].attribute("idref") is some(idref)
+      and item_named(manifest.items, idref.value) is some(entry)
+      and is_readable(manifest.items, fallbacks, entry)
+  }
+}
+
 // Returns, for each item, the first existing content document along its fallback chain.
 fn documents_shown(items: [Item], fallbacks: Chains) -> List<Size?> {
   require fallbacks.next.size == items.size

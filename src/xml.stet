@@ -426,6 +426,8 @@ fn Reader.read_document(edit self) {
 
 // Returns none, having reported why, if the file's structure can't be made out.
 pub fn parse(file: [u8], edit findings: Findings) -> Document? {
+  claim result is not none or not findings.has_no_errors()
+
   decoded = encoding.decode(file, edit findings)
   var reader = Reader {
     input: scan.new(decoded.text),
