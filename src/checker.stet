@@ -117,13 +117,38 @@ pub fn check_book(edit book: Book) -> Report {
   claim never uses Findings.count
   claim never uses Findings.lines
 
+  // Rule 5: what's found in each package is in the report, and a book passes only if every package
+  // document that its container lists was checked, and there was one.
+  claim every check_package returned checked {
+    any file in result.files { identical(file, checked) }
+  }
+
+  claim if result.has_no_errors() {
+    any container.rootfiles returned rootfiles {
+      not rootfiles.is_empty()
+        and every rootfile in rootfiles { check_package(rootfile.path) returned _ }
+    }
+  }
+
+  claim every container.rootfiles(_, found) returned _ { result.files[0].findings.keeps(found) }
+
   var findings = Findings(), packages = List<FileReport>()
   rootfiles = container.rootfiles(book.read(container.path), edit findings) catch absence {
     findings.error(Position {}, "this file {absence}, so the package document can't be found")
     []
   }
 
-  for rootfile in rootfiles {
+  spec from_container = findings
+  for done, rootfile in rootfiles {
+    invariant findings.keeps(from_container)
+    invariant every check_package returned checked {
+      any file in packages { identical(file, checked) }
+    }
+
+    invariant every earlier in rootfiles[..done] {
+      check_package(earlier.path) returned _ or not findings.has_no_errors()
+    }
+
     file = book.read(rootfile.path) catch absence {
       findings.error(rootfile.at, "the package document {rootfile.path} {absence}")
       continue

@@ -11,6 +11,8 @@ const package_media_type = "application/oebps-package+xml"
 pub data Rootfile { path: Text, at: Position }
 
 fn read_rootfile(element: xml.Element, edit findings: Findings) -> Rootfile? {
+  claim findings.keeps(old findings) and (result is not none or not findings.has_no_errors())
+
   if element.attribute("media-type")?.value != package_media_type {
     findings.error(element.at, "<{element.tag}> needs media-type=\"{package_media_type}\"")
   }
@@ -27,6 +29,8 @@ fn read_rootfile(element: xml.Element, edit findings: Findings) -> Rootfile? {
 
 // Returns each package document once. If there are none, an error says why.
 pub fn rootfiles(file: [u8], edit findings: Findings) -> List<Rootfile> {
+  claim not result.is_empty() or not findings.has_no_errors()
+
   document = xml.parse(file, edit findings) else return []
   root = document.elements[0]
   if not root.is_named(namespace, "container") {
@@ -41,7 +45,11 @@ pub fn rootfiles(file: [u8], edit findings: Findings) -> List<Rootfile> {
   }
 
   var by_path = Map<Text, Rootfile>()
-  for index in listed {
+  for done, index in listed {
+    invariant if done > 0 or listed.is_empty() {
+      not by_path.is_empty() or not findings.has_no_errors()
+    }
+
     rootfile = read_rootfile(document.elements[index], edit findings) else continue
     if not by_path.has(rootfile.path) { by_path[rootfile.path] = rootfile }
   }

@@ -17,6 +17,20 @@ data Options {
 Options is cli.Cli { book as "BOOK", quiet as "-q --quiet" }
 
 fn main() -> u8 {
+  // Rule 5: once a book has been checked, the exit code is its verdict, unless the report was lost.
+  claim every checker.check_book returned report {
+    if io.write_stdout failed {
+      result == 3
+    } else if report.has_no_errors() {
+      result == 0
+    } else {
+      result == 1
+    }
+  }
+
+  // `cli.read` also fails for --help, which exits with 0.
+  claim if result == 0 { checker.check_book called or cli.read failed }
+
   options = cli.read<Options>("opfcheck") catch e { return cli.report(e) }
   var book = Book.open(options.book.path()) catch e {
     if e.reason is :not_folder { return io.report(2, "opfcheck: {e} (unpack the book first)") }

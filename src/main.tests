@@ -3,6 +3,7 @@ import server/scenarios { CommandResult, remove_file, run_command, start_command
 import ./samples { container_of, package_with, rootfile }
 
 const container_path = "book/META-INF/container.xml"
+const package_path = "book/EPUB/package.opf"
 
 // Runs a test's commands on a machine that has a faultless book in the folder "book".
 fn with_book(scene: fn()) {
@@ -13,7 +14,7 @@ fn with_book(scene: fn()) {
     autostart: false,
     files: [
       (container_path, container),
-      ("book/EPUB/package.opf", package),
+      (package_path, package),
       ("book/EPUB/nav.xhtml", "<html/>"),
     ],
     scene,
@@ -42,6 +43,51 @@ test "a faultless book passes" with scenarios {
   })
 }
 
+test "a warning doesn't fail the book" with scenarios {
+  with_book(() => {
+    write_file(package_path, package_with(metadata: "<meta content='x' name='cover'/>"))
+    warning = `EPUB/package.opf:3:7: warning: cover "x" names no manifest item`
+    expect run_command("-q book")
+      == CommandResult { stdout: "{warning}\nPassed: 0 errors, 1 warning\n" }
+  })
+}
+
+test "an entry's file has to be in the book, under its exact name" with scenarios {
+  with_book(() => {
+    (href, problem) = each(
+      ("../../a.xhtml", `href "../../a.xhtml" leads out of the book's folder`),
+      ("a.xhtml", "the file EPUB/a.xhtml doesn't exist"),
+      ("../META-INF", "the file META-INF is a folder"),
+      (
+        "Nav.xhtml",
+        "the file EPUB/Nav.xhtml doesn't exist, though EPUB/nav.xhtml does, and names have to match exactly",
+      ),
+    )
+    write_file("a.xhtml", "<html/>")
+    chapter = "<item href='{href}' id='a' media-type='application/xhtml+xml'/>"
+    write_file(package_path, package_with(manifest: chapter, spine: "<itemref idref='a'/>"))
+    expect_errors([
+      "EPUB/package.opf:5:7: error: {problem}",
+      `EPUB/package.opf:7:1: error: spine entry "a" is unreadable: its file isn't in the book, and it has no fallback`,
+    ])
+  })
+}
+
+test "each package is checked in full, whatever is wrong with the others" with scenarios {
+  with_book(() => {
+    listed =
+      ["EPUB/a.opf", "EPUB/b.opf", "EPUB/c.opf", "EPUB/package.opf"].map(path => rootfile(path))
+    write_file(container_path, container_of(listed))
+    write_file("book/EPUB/a.opf", "")
+    write_file("book/EPUB/c.opf", package_with(metadata: "<link href='r.xml'/>"))
+    expect_errors([
+      "META-INF/container.xml:3:11: error: the package document EPUB/b.opf doesn't exist",
+      "EPUB/a.opf:1:1: error: there's no root element, so this file can't be checked further",
+      "EPUB/c.opf:3:7: error: the file EPUB/r.xml doesn't exist",
+    ])
+  })
+}
+
 test "a book fails if its container doesn't lead to a package document" with scenarios {
   with_book(() => {
     write_file(container_path, container_of([]))
@@ -49,6 +95,10 @@ test "a book fails if its container doesn't lead to a package document" with sce
     write_file(container_path, "<container/>")
     expect_errors([
       `META-INF/container.xml:1:1: error: the root element has to be <container xmlns="urn:oasis:names:tc:opendocument:xmlns:container">`,
+    ])
+    write_file(container_path, "<container>")
+    expect_errors([
+      "META-INF/container.xml:1:1: error: <container> is never closed, so this file can't be checked further",
     ])
     remove_file(container_path)
     expect_errors([

@@ -11,10 +11,12 @@ fn Report.count(self, severity: Severity) -> Int {
   @files.sum(file => file.findings.count(severity))
 }
 
+pub spec fn Report.has_no_errors(self) -> Bool {
+  every file in @files { file.findings.has_no_errors() }
+}
+
 pub fn Report.passes(self) -> Bool {
-  claim result == every file in @files {
-    every finding in file.findings.all() { finding.severity == :warning }
-  }
+  claim result == @has_no_errors()
 
   @count(:error) == 0
 }
