@@ -161,6 +161,11 @@ pub fn Chains.cycles(self) -> List<List<Size>> {
   claim terminates
   claim every cycle in result { @is_cycle(cycle) }
 
+  // Some node names each member.
+  claim every cycle in result {
+    every member in cycle { @next.has(member) }
+  }
+
   // No cycle is missed.
   claim every node in 0..@next.size {
     if @returns_to_itself(node) {
@@ -200,6 +205,12 @@ pub fn Chains.cycles(self) -> List<List<Size>> {
     if trail.end is some(end) and trail.nodes.find(end) is some(first) {
       cycles.push(trail.nodes[first..])
     }
+  }
+
+  prove every cycle in cycles {
+    every at, member in cycle { @next.has(member) }
+  } by {
+    member_is_named(self, cycle, at)
   }
 
   cycles

@@ -113,6 +113,9 @@ pub fn check_package(path: Str, file: [u8], absence_of: fn(Str) -> Absence?) -> 
 }
 
 pub fn check_book(edit book: Book) -> Report {
+  // Rule 3. It would take a file of 2^63 characters to overflow a line or a column.
+  claim never panics except [Position.advance]
+
   // Rule 4: no check asks what has been found so far, so none can stop or skip because of it.
   claim never uses Findings.count
   claim never uses Findings.lines

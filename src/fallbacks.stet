@@ -49,7 +49,9 @@ pub fn follow(
   edit links: Links,
   edit findings: Findings,
 ) -> Chains {
+  proved require manifest.is_of(package)
   claim terminates
+  claim never panics
   claim findings.keeps(old findings)
   claim are_given(package, manifest, result)
   claim are_checked(package, manifest, findings)
@@ -63,6 +65,13 @@ pub fn follow(
     fallback = package.element(item.element).attribute("fallback") else continue
     next[index] = manifest.find(package, "fallback", fallback, edit findings)
     links.add(:fallback, item.label(), manifest.label_of(next[index], fallback))
+  }
+
+  prove every link in next {
+    if link is some(named) {
+      named < manifest.items.size
+        and package.document.elements[manifest.items[named].element].attributes.has("id")
+    }
   }
 
   chains = Chains { next }

@@ -113,6 +113,7 @@ pub fn check(
   edit links: Links,
   edit findings: Findings,
 ) {
+  claim never panics
   claim findings.keeps(old findings)
   claim links_are_checked(package, findings)
   claim links_were_looked_up(package, findings)

@@ -107,6 +107,7 @@ fn read_item(
   absence_of: fn(Str) -> Absence?,
   edit findings: Findings,
 ) -> Item {
+  proved require index < package.document.elements.size
   claim result.element == index and result.is_of(package)
   claim result.was_looked_up()
   claim findings.keeps(old findings) and result.has_href_checked(package, findings)
@@ -156,6 +157,7 @@ pub fn read(
   absence_of: fn(Str) -> Absence?,
   edit findings: Findings,
 ) -> Manifest {
+  claim never panics
   claim findings.keeps(old findings)
   claim result.is_of(package)
   claim every item in result.items { item.was_looked_up() }

@@ -93,6 +93,7 @@ fn check_unique_identifier(
   edit links: Links,
   edit findings: Findings,
 ) {
+  proved require every entry in entries { entry < package.document.elements.size }
   claim findings.keeps(old findings)
   claim if package.document.elements[0].attribute("unique-identifier") is some(reference) {
     names_identifier(package, entries, reference.value) or findings.has_error(reference.at)
@@ -116,6 +117,7 @@ fn check_unique_identifier(
 }
 
 pub fn check(package: Package, edit links: Links, edit findings: Findings) {
+  claim never panics
   claim findings.keeps(old findings)
   claim identifier_is_checked(package, findings)
 

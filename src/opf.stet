@@ -106,6 +106,7 @@ pub spec fn Package.contents(self, section: Str) -> [Size] {
 
 pub fn Package.children_of(self, section: Str) -> List<Size> {
   claim result == @contents(section)
+  claim every child in result { child < @document.elements.size }
 
   @sections(section).flat_map(parent => @element(parent).children)
 }
@@ -157,6 +158,11 @@ pub spec fn Package.rejects_cycle(self, kind: Str, members: [Size], findings: Fi
 }
 
 pub fn Package.report_cycle(self, kind: Str, members: [Size], edit findings: Findings) {
+  proved require not members.is_empty()
+  proved require every member in members {
+    member < @document.elements.size and @document.elements[member].attributes.has("id")
+  }
+
   claim findings.keeps(old findings) and findings.all().size == (old findings).all().size + 1
   claim @rejects_cycle(kind, members, findings)
 

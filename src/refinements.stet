@@ -99,6 +99,7 @@ pub fn follow(
   edit findings: Findings,
 ) -> Chains {
   claim terminates
+  claim never panics
   claim findings.keeps(old findings)
   claim are_given(package, result)
   claim are_checked(package, manifest, findings)
@@ -133,6 +134,12 @@ pub fn follow(
     }
 
     links.add(:refinement, descriptions[index], "{refines.value} ({subject})")
+  }
+
+  prove every link in next {
+    if link is some(named) {
+      named < elements.size and elements[named].attributes.has("id")
+    }
   }
 
   chains = Chains { next }

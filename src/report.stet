@@ -42,6 +42,9 @@ fn FileReport.link_lines(self) -> List<Text> {
 
 // The findings come after the links, so that they're what's left on the screen.
 pub fn Report.text(self, shows_links: Bool) -> Text {
+  // It would take 2^63 findings to overflow their count.
+  claim never panics except [prelude.Slice.sum]
+
   var lines = List<Text>()
   if shows_links { lines = @files.flat_map(file => file.link_lines()) }
   for file in @files {

@@ -13,6 +13,10 @@ fn items_marked(
   edit links: Links,
   edit findings: Findings,
 ) -> List<Item> {
+  proved require manifest.is_of(package)
+  claim never panics
+  claim every item in result { item.element < package.document.elements.size }
+
   marked = manifest.items.filter(item => {
     package.element(item.element).attribute("properties") is some(properties)
       and properties.value.words().has(property)
@@ -38,6 +42,8 @@ fn check_navigation(
   edit links: Links,
   edit findings: Findings,
 ) {
+  proved require manifest.is_of(package)
+
   marked = items_marked(package, manifest, "nav", edit links, edit findings)
   if marked.is_empty() and package.sections("manifest").first() is some(section) {
     findings.error(
@@ -57,6 +63,8 @@ fn check_navigation(
 }
 
 fn check_cover(package: Package, manifest: Manifest, edit links: Links, edit findings: Findings) {
+  proved require manifest.is_of(package)
+
   for item in items_marked(package, manifest, "cover-image", edit links, edit findings) {
     if not item.media_type.starts_with("image/") {
       findings.error(package.element(item.element).at, "the cover-image has to be an image")
@@ -91,6 +99,7 @@ fn follow(
   reference: Attribute,
   edit findings: Findings,
 ) -> Text {
+  proved require manifest.is_of(package)
   claim findings.keeps(old findings)
   claim item_named(manifest.items, reference.value) is not none or findings.has_error(reference.at)
 
@@ -121,6 +130,8 @@ pub spec fn are_checked(package: Package, manifest: Manifest, findings: Findings
 }
 
 pub fn check(package: Package, manifest: Manifest, edit links: Links, edit findings: Findings) {
+  proved require manifest.is_of(package)
+  claim never panics
   claim findings.keeps(old findings)
   claim are_checked(package, manifest, findings)
 

@@ -126,7 +126,9 @@ pub fn check(
   edit links: Links,
   edit findings: Findings,
 ) {
+  proved require manifest.is_of(package) and fallbacks.next.size == manifest.items.size
   claim terminates
+  claim never panics
   claim findings.keeps(old findings)
   claim entries_are_checked(package, manifest, fallbacks, findings)
 

@@ -48,6 +48,10 @@ pub fn Element.attribute(self, name: Str) -> Attribute? {
 }
 
 pub fn Document.children_named(self, parent: Size, namespace: Str, name: Str) -> List<Size> {
+  proved require parent < @elements.size
+  claim never panics
+  claim every child in result { child < @elements.size }
+
   @elements[parent].children.filter(child => @elements[child].is_named(namespace, name))
 }
 
@@ -66,6 +70,16 @@ type Reader {
 }
   claim has_every_child(@elements)
   claim every index in @open { index < @elements.size }
+  claim every element in @elements { has_every_prefix(@namespaces, element.attributes) }
+
+spec fn has_every_prefix(
+  namespaces: Map<Text, List<Frozen<Text>>>,
+  attributes: Map<Text, Attribute>,
+) -> Bool {
+  every name, _ in attributes {
+    if declared_prefix(name) is some(prefix) { namespaces.has(prefix) }
+  }
+}
 
 const spaces = ascii_set(" \t\n")
 const declaration_attributes: List<Text> = ["version", "encoding", "standalone"]
@@ -267,6 +281,8 @@ fn Reader.read_start_tag(edit self, at: Position) {
 }
 
 fn Reader.close_element(edit self) {
+  proved require not @open.is_empty()
+
   closed = @open.pop() else panic("an element is open")
   for name, _ in @elements[closed].attributes {
     if declared_prefix(name) is some(prefix) { _ = @namespaces[prefix].pop() }
