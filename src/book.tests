@@ -28,6 +28,11 @@ test "a file that can't be opened doesn't count, and spoils no other" {
   expect book.absence("text/One.xhtml") is none
 }
 
+test "no path leads out of the book" {
+  var book = Book.open("book")
+  expect book.read(each("../secret", "text/../../secret", "/secret")) fails :unreadable(:invalid)
+}
+
 test "a link isn't followed" {
   file_details.make_symlink("../secret", "book/file")
   file_details.make_symlink("..", "book/up")

@@ -73,6 +73,11 @@ test "a cycle is found through a link, and through an element that may not refin
   ]
 }
 
+test "with two of an id, a cycle goes through the first, and spaces around an id don't count" {
+  expect faults(package_with(metadata: "{meta(" a ", " #a ")}\n{meta("a", "#title")}"))
+    == ["3:1: error: refinement cycle: a (3:1) -> a", `4:24: error: id "a" is already used at 3:1`]
+}
+
 test "a cycle is found in a collection's metadata" {
   collection =
     "<collection role='index'><metadata>\n{meta("a", "#a")}</metadata></collection></package>"

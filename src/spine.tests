@@ -59,6 +59,20 @@ test "an item whose href names no file isn't in the book, for itself or as a fal
     == ["2. a -> unreadable", "3. photo -> unreadable"]
 }
 
+test "only the declared media type makes a content document" {
+  (media_type, shown) = each(
+    (" APPLICATION/xhtml+xml ;a=b", "EPUB/a.xhtml"),
+    ("image/svg+xml", "EPUB/a.xhtml"),
+    ("text/html", "unreadable"),
+    ("application/xml", "unreadable"),
+    ("application/xhtml+xml2", "unreadable"),
+    ("text/plain; a=application/xhtml+xml", "unreadable"),
+    ("", "unreadable"),
+  )
+  source = package_with(manifest: item("a.xhtml", media_type), spine: itemrefs(["a.xhtml"]))
+  expect checked(source).links.of_kind(:spine)[1] == "2. a.xhtml -> {shown}"
+}
+
 test "an entry passes if its chain reaches a document, even one that's in a cycle" {
   items = [item("photo", "image/png", "page"), item("page", xhtml, "photo")]
   source = package_with(manifest: items.join("\n"), spine: itemrefs(["photo"]))

@@ -30,6 +30,39 @@ test "elements keep their children, text and positions" {
   expect elements[1].attribute("z") is none
 }
 
+table Filler | text: Str          | breaks: Int | columns: Int {
+  letter     | "a"                | 0           | 1
+  wide       | "é𝄞"               | 0           | 2
+  tab        | "\t"               | 0           | 1
+  entity     | "&amp;"            | 0           | 5
+  lf         | " \n"              | 1           | 0
+  cr         | "\r"               | 1           | 0
+  crlf       | "\r\n"             | 1           | 0
+  comment    | "<!--\n-->"        | 1           | 3
+  cdata      | "<![CDATA[\n\n]]>" | 2           | 3
+  element    | "<c d='\né'/>"     | 1           | 4
+}
+
+test "a position is where an editor shows it, whatever comes before" (fillers: List<Filler>) {
+  var line = 1, column = 4
+  for filler in fillers {
+    line += filler.breaks
+    column = filler.columns + if filler.breaks > 0 { 1 } else { column }
+  }
+
+  before = fillers.map(filler => filler.text).join("")
+  elements = parsed("<a>{before}<b id='1'/></a>").elements
+  last = elements[elements.size - 1]
+  expect last.at == Position { line, column }
+  expect last.attributes["id"].at == Position { line, column: column + 3 }
+  expect refusal("<a>{before}</b>") == "{line}:{column}: error: </b> doesn't match <a> at 1:1"
+}
+
+test "XML's five entities stand for their characters" {
+  root = parsed("<a b='&amp;&lt;&gt;&quot;&apos;'>&amp;amp;</a>").elements[0]
+  expect root.attributes["b"].value == `&<>"'` and root.text == "&amp;"
+}
+
 test "a namespace lasts until the end of the element that declares it" {
   document =
     parsed(`<a xmlns="1" xmlns:p="2"><p:b xmlns:p="3"><p:c/></p:b><p:b/><b xmlns=""/><b/></a>`)
