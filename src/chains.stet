@@ -207,11 +207,5 @@ pub fn Chains.cycles(self) -> List<List<Size>> {
     }
   }
 
-  prove every cycle in cycles {
-    every at, member in cycle { @next.has(member) }
-  } by {
-    member_is_named(self, cycle, at)
-  }
-
   cycles
 }

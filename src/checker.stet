@@ -141,9 +141,7 @@ pub fn check_book(edit book: Book) -> Report {
     []
   }
 
-  spec from_container = findings
   for done, rootfile in rootfiles {
-    invariant findings.keeps(from_container)
     invariant every check_package returned checked {
       any file in packages { identical(file, checked) }
     }

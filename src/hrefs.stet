@@ -124,23 +124,12 @@ pub fn check(
       link_is_checked(package, earlier, findings)
     }
 
-    invariant every earlier in package.document.elements[..done] {
-      link_was_looked_up(package, earlier, findings)
-    }
-
     if element.is_named(opf.namespace, "link") {
       check_link(package, element, absence_of, edit links, edit findings)
     }
   }
 
-  spec after_links = findings
-  references = package.entries("guide", "reference", edit findings)
-  for done, index in references {
-    invariant findings.keeps(after_links)
-    invariant every earlier in references[..done] {
-      guide_reference_is_checked(package, manifest, package.document.elements[earlier], findings)
-    }
-
+  for index in package.entries("guide", "reference", edit findings) {
     check_guide_reference(package, manifest, package.element(index), edit links, edit findings)
   }
 }

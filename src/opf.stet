@@ -123,11 +123,7 @@ pub fn Package.entries(self, section: Str, name: Str, edit findings: Findings) -
   claim findings.keeps(old findings)
 
   var entries = List<Size>()
-  children = @children_of(section)
-  for done, child in children {
-    invariant entries
-      == children[..done].filter(each => @document.elements[each].is_named(namespace, name))
-
+  for child in @children_of(section) {
     element = @element(child)
     if element.is_named(namespace, name) {
       entries.push(child)

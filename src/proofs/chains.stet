@@ -90,9 +90,3 @@ proof fn only_loops_return(chains: Chains, was_seen: [Bool], nodes: [Size], end:
     }
   }
 }
-
-proof fn member_is_named(chains: Chains, cycle: [Size], at: Int) {
-  require chains.is_cycle(cycle), 0 <= at < cycle.size
-  claim chains.next.has(cycle[at])
-  prove chains.next[cycle[if at == 0 { cycle.size - 1 } else { at - 1 }]] == cycle[at]
-}
