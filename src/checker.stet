@@ -18,7 +18,7 @@ spec fn are_items_of(package: Package, items: Manifest) -> Bool {
   items.is_of(package) and every item in items.items { item.was_looked_up() }
 }
 
-// Rule 4: each broken reference has an error of its own, whatever else is wrong.
+// Rule 4: each broken reference has an error at its attribute, whatever else is wrong.
 spec fn references_are_checked(package: Package, items: Manifest, findings: Findings) -> Bool {
   metadata.identifier_is_checked(package, findings)
     and (every item in items.items { item.has_href_checked(package, findings) })
@@ -37,6 +37,9 @@ fn check_contents(
   edit findings: Findings,
 ) {
   claim findings.keeps(old findings)
+
+  // There's one manifest, so the claims below are all about the same items.
+  claim manifest.read.calls.size == 1
   claim any manifest.read returned items {
     are_items_of(package, items) and references_are_checked(package, items, findings)
   }
@@ -79,6 +82,8 @@ fn check_contents(
   _ = refinements.follow(package, items, edit links, edit findings)
   roles.check(package, items, edit links, edit findings)
   hrefs.check(package, items, absence_of, edit links, edit findings)
+
+  // What each check found is still there after the later ones.
   prove are_items_of(package, items)
   prove metadata.identifier_is_checked(package, findings)
   prove every item in items.items { item.has_href_checked(package, findings) }

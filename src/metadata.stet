@@ -76,8 +76,8 @@ spec fn names_identifier(package: Package, entries: [Size], id: Str) -> Bool {
   }
 }
 
-// A unique-identifier that names no <dc:identifier> is an error. With no <metadata>, that's the
-// only error.
+// A unique-identifier that names no <dc:identifier> is an error. It isn't looked at if there's no
+// <metadata>, which is reported instead.
 pub spec fn identifier_is_checked(package: Package, findings: Findings) -> Bool {
   elements = package.document.elements
   if (any child in elements[0].children { elements[child].is_named(opf.namespace, "metadata") })
