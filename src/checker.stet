@@ -118,6 +118,9 @@ pub fn check_package(path: Str, file: [u8], absence_of: fn(Str) -> Absence?) -> 
 }
 
 pub fn check_book(edit book: Book) -> Report {
+  // Rule 2: cycles are reported only by the two checks whose claims count those reports.
+  claim never uses Package.report_cycle except [fallbacks.follow, refinements.follow]
+
   // Rule 3. It would take a file of 2^63 characters to overflow a line or a column.
   claim never panics except [Position.advance]
 
