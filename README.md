@@ -65,19 +65,44 @@ is wrong or the folder can't be opened, and 3 if the report couldn't be written.
   error, though EPUB allows it.
 
 ## What's proved, and what's only tested
-Proved, given the links between entries and which files exist:
-- The document chosen for a spine entry is an existing XHTML or SVG one along its fallback chain, and
-  one is chosen whenever there is one. That it's the first is only tested.
-- The search for cycles finds every cycle, once, with exactly its members, in order.
+The proofs about a package start from its elements and attributes, as the XML reader gave them, and from
+the disk's answer about each file. They end at the recorded errors and the exit code. `check_contents` in
+src/checker.stet states the main ones.
 
-Also proved: reading a package's XML, following its fallbacks and refinements, and checking its spine
-always come to an end, and the verdict is "Passed" exactly when no error was recorded.
+Proved:
+- **Chains.** The fallbacks and refinements that are followed are just those that the attributes give,
+  on every item and every element, `<link>`s included. A repeated id means its first holder.
+- **The spine.** An entry that names an item is reported as unreadable exactly when neither that item nor
+  any along its chain is declared as XHTML or SVG and is in the book. An item is in the book only if its
+  href resolves to a local path, and then exactly when the disk said that the file is there.
+- **Cycles.** Each one is reported as an error, once, at its first member, with a message that's made
+  from exactly its members, in order. Nothing else is reported as a cycle.
+- **Broken references.** Whatever else is wrong in a package that could be read, there's an error at each
+  `idref`, `fallback`, `refines`, `media-overlay` and `toc` that names nothing, at each item's or link's
+  `href` that can't be resolved or whose local file is lacking, at each `href` in the guide that names no
+  file in the manifest, and, if there's a `<metadata>`, at a broken `unique-identifier`. None of these
+  checks withdraws an earlier finding.
+- **The verdict.** Once a book is checked and its report written, the exit code is 0 if no error was
+  recorded, and 1 otherwise. No error means that every package document that was found in the container,
+  and at least one, was read and checked, that it has no cycle, and that each of its spine entries is
+  readable.
+- **No hangs or crashes.** Every loop in the program comes to an end. That leaves out those that wait for
+  the disk, which in this code are all `for` loops over a list or a path's names. Checking a book and
+  building the report never panic, short of 2^63 characters or findings. Both suppose that the disk
+  answers and memory doesn't run out, and neither sets a limit on the time.
 
-Only tested: all that feeds and uses those searches, which is reading the XML correctly, resolving ids
-and URLs, finding files, and turning the results into messages and an exit code; and every other check
-above. Generated books with several faults each are compared with a plain model, to show that no fault
-hides another. Damaged files are tried for crashes, and chains of 100,000 links for speed: they take
-about half a second.
+Only tested:
+- What the proofs start from: reading the XML and its positions, finding the container's rootfiles,
+  resolving a URL, dropping a media type's case and parameters, and looking for a file on the disk.
+- What's printed: the messages' words, including the names in a cycle, and the list of links, including
+  that the document shown for an entry is the first along its chain.
+- That a sound reference gets no error. Generated books are compared with a plain model.
+- Every other check above, and that none of their faults hides another: 41 faults are tried alone, in
+  every pair, all at once and in random mixes.
+- Speed: a chain of 100,000 links takes about half a second.
+
+Checked by the compiler: no check asks for the count or the list of what has been found so far, and only
+the checks of fallbacks and refinements report cycles.
 
 Enforced at run time, by the limits in package.stet: it writes no file, uses no network, and reads only
 the folder that it's given.
