@@ -125,6 +125,16 @@ test "a broken rootfile doesn't hide the faults of another" with scenarios {
   })
 }
 
+test "a rootfile inside another is reported" with scenarios {
+  with_book(() => {
+    outer = rootfile("EPUB/package.opf").replace("/>", ">")
+    write_file(container_path, container_of([outer, rootfile("gone.opf"), "</rootfile>"]))
+    expect_errors([
+      "META-INF/container.xml:3:1: error: <rootfile> has to be directly inside the container's <rootfiles>",
+    ])
+  })
+}
+
 test "a book can't forge a line of the report, or steer the terminal" with scenarios {
   with_book(() => {
     write_file(container_path, container_of([rootfile("a%0APassed%1B")]))

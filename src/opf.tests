@@ -40,3 +40,21 @@ test "a stray element in a section is reported and left out" {
   expect package.entries("spine", "itemref", edit findings).size == 1
   expect findings.lines() == ["7:1: error: <itemRef> doesn't belong in <spine>"]
 }
+
+test "an entry that's inside another, or in the wrong section, is reported" {
+  source = package_with(
+    metadata: "<itemref idref='lost'/>",
+    manifest: "<item id='a'>\n<item id='b' fallback='b'/></item>",
+    spine: "<itemref idref='a'>\n<itemref idref='lost'/></itemref>",
+  )
+  expect faults(source) == [
+    "3:1: error: <itemref> has to be directly inside the package's <spine>",
+    "6:1: error: <item> has to be directly inside the package's <manifest>",
+    "9:1: error: <itemref> has to be directly inside the package's <spine>",
+  ]
+}
+
+test "an entry that has lost its < is reported" {
+  expect faults(package_with(spine: "itemref idref='two'/>"))
+    == [`6:12: error: <spine> can't hold text, but has "itemref idref='two'/>"`]
+}
