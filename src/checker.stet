@@ -111,6 +111,10 @@ pub fn check_package(path: Str, file: [u8], absence_of: fn(Str) -> Absence?) -> 
       }
   }
 
+  claim every opf.read returned read {
+    if read is some(package) { package.overlooks_no_entry(result.findings) }
+  }
+
   var findings = Findings(), links = Links()
   package = opf.read(path, file, edit findings) else return FileReport { path, findings }
   check_contents(package, absence_of, edit links, edit findings)

@@ -118,6 +118,13 @@ fn expect_just_the_faults_of(is_faulty: fn(Int) -> Bool) {
 
 test "the sound lines make a faultless package" { expect_just_the_faults_of(_ => false) }
 
+test "no tag can lose its < unnoticed" {
+  source = lines.map(line => line.sound).join("\n")
+  for at, byte in source.bytes {
+    if byte == '<' { expect faults(source[..at] + source[at + 1..]) != [] }
+  }
+}
+
 test "each fault is reported alone, and beside each other one" {
   for first in 0..lines.size {
     for second in first..lines.size {

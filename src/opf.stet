@@ -71,6 +71,7 @@ pub fn read(path: Str, file: [u8], edit findings: Findings) -> Package? {
   claim terminates
   claim if result is some(package) { package.path == path }
   claim result is not none or not findings.has_no_errors()
+  claim if result is some(package) { package.overlooks_no_entry(findings) }
 
   document = try xml.parse(file, edit findings)
   root = document.elements[0]
@@ -114,6 +115,21 @@ pub fn Package.children_of(self, section: Str) -> List<Size> {
 // Those of them that are called `name`.
 pub spec fn Package.listed(self, section: Str, name: Str) -> [Size] {
   @contents(section).filter(child => @document.elements[child].is_named(namespace, name))
+}
+
+// The other claims speak of the entries that are `listed`. Any other, anywhere, is an error.
+pub spec fn Package.overlooks_no_entry(self, findings: Findings) -> Bool {
+  @accounts_for("manifest", "item", findings)
+    and @accounts_for("spine", "itemref", findings)
+    and @accounts_for("guide", "reference", findings)
+}
+
+spec fn Package.accounts_for(self, section: Str, name: Str, findings: Findings) -> Bool {
+  every index, element in @document.elements {
+    if element.is_named(namespace, name) {
+      @listed(section, name).has(index) or findings.has_error(element.at)
+    }
+  }
 }
 
 // Returns the elements in the section `section`, and reports any that aren't called `name`.
