@@ -44,6 +44,7 @@ is wrong or the folder can't be opened, and 3 if the report couldn't be written.
 - **XML:** well-formedness, in UTF-8 or UTF-16. It reads on past slips such as a bare `&`, but a
   mistake in a tag or in the nesting ends the check of that file.
 - **Package:** the version, the sections and their order, valid and unique ids, and `unique-identifier`.
+  An `<item>`, `<itemref>` or `<reference>` outside its place is an error, and so is text between entries.
 - **Metadata:** an identifier, a title, a language and one `dcterms:modified`; no empty values;
   `refines` and its cycles, in collections too; the files that `<link>`s name.
 - **Manifest:** each item's attributes, and that its file is readable, in the book and listed once;
@@ -72,6 +73,8 @@ src/checker.stet states the main ones.
 Proved:
 - **Chains.** The fallbacks and refinements that are followed are just those that the attributes give,
   on every item and every element, `<link>`s included. A repeated id means its first holder.
+- **No entry is skipped.** Each `<item>`, `<itemref>` and `<reference>` is either directly inside its
+  section, where the rules below apply to it, or is an error.
 - **The spine.** An entry that names an item is reported as unreadable exactly when neither that item nor
   any along its chain is declared as XHTML or SVG and is in the book. An item is in the book only if its
   href resolves to a local path, and then exactly when the disk said that the file is there.
@@ -97,7 +100,7 @@ Only tested:
 - What's printed: the messages' words, including the names in a cycle, and the list of links, including
   that the document shown for an entry is the first along its chain.
 - That a sound reference gets no error. Generated books are compared with a plain model.
-- Every other check above, and that none of their faults hides another: 41 faults are tried alone, in
+- Every other check above, and that none of their faults hides another: 43 faults are tried alone, in
   every pair, all at once and in random mixes.
 - Speed: a chain of 100,000 links takes about half a second.
 

@@ -1,6 +1,7 @@
 // Reads META-INF/container.xml, which says where a book's package documents are.
 import ./attributes
 import ./findings { Findings, Position }
+import ./layout
 import ./xml
 
 pub const path = "META-INF/container.xml"
@@ -38,8 +39,11 @@ pub fn rootfiles(file: [u8], edit findings: Findings) -> List<Rootfile> {
     return []
   }
 
+  layout.report_text(document, namespace, ["container", "rootfiles", "rootfile"], edit findings)
   listed = document.children_named(0, namespace, "rootfiles")
     .flat_map(list => document.children_named(list, namespace, "rootfile"))
+  home = "the container's <rootfiles>"
+  layout.report_strays(document, namespace, "rootfile", listed, home, edit findings)
   if listed.is_empty() {
     findings.error(root.at, "no <rootfile> names a package document")
   }

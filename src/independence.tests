@@ -68,6 +68,8 @@ const catalog = """
     7: error: href "j#top" has a fragment, but an item is a whole file
   <item href='k[%20| ]k' id='k' media-type='image/svg+xml'/>
     7: error: href "k k" has a space, which a URL has to write as %20
+  <item id='o' href='o' media-type='image/svg+xml'>[|<item/>]</item>
+    50: error: <item> has to be directly inside the package's <manifest>
   <item href='[|https://example.org/]n' id='n' media-type='image/png' fallback='nav'/></manifest>
     7: warning: https://example.org/n is remote, which is only for audio, video, fonts and what scripts fetch
   <spine toc='[ncx|x]'><itemref idref='nav'/>
@@ -78,6 +80,8 @@ const catalog = """
     1: error: spine entry "e" is unreadable: it isn't XHTML or SVG, and it has no fallback
   <itemref[ idref='k'|]/>
     1: error: <itemref> needs a value for idref
+  <itemref idref='o'>[|<itemref idref='x'/>]</itemref>
+    20: error: <itemref> has to be directly inside the package's <spine>
   <itemref linear='[no|x]' idref='n'/></spine>
     10: error: linear is "x", but has to be yes or no
   <guide><reference[ href='nav'|]/>

@@ -1,6 +1,7 @@
 // A package document's root, its sections and its ids.
 import ./attributes
 import ./findings { Findings }
+import ./layout
 import ./xml { Element }
 
 pub const namespace = "http://www.idpf.org/2007/opf"
@@ -19,6 +20,11 @@ pub type Package {
 
 const required_sections: List<Text> = ["metadata", "manifest", "spine"]
 const optional_sections: List<Text> = ["guide", "bindings", "collection"]
+
+const textless: List<Text> = [
+  "package", "metadata", "link", "manifest", "item", "spine", "itemref", "guide", "reference",
+  "collection",
+]
 
 fn index_ids(elements: [Element], edit findings: Findings) -> Map<Text, Size> {
   claim every id: Text { result.get(id) == first_with_id(elements, id) }
@@ -86,8 +92,13 @@ pub fn read(path: Str, file: [u8], edit findings: Findings) -> Package? {
   }
 
   check_sections(document, edit findings)
+  layout.report_text(document, namespace, textless, edit findings)
   ids = index_ids(document.elements, edit findings)
-  Package { path, document, ids }
+  package = Package { path, document, ids }
+  package.report_strays("manifest", "item", edit findings)
+  package.report_strays("spine", "itemref", edit findings)
+  package.report_strays("guide", "reference", edit findings)
+  package
 }
 
 pub fn Package.element(self, index: Size) -> read Element { @document.elements[index] }
@@ -130,6 +141,14 @@ spec fn Package.accounts_for(self, section: Str, name: Str, findings: Findings) 
       @listed(section, name).has(index) or findings.has_error(element.at)
     }
   }
+}
+
+fn Package.report_strays(self, section: Str, name: Str, edit findings: Findings) {
+  claim findings.keeps(old findings) and @accounts_for(section, name, findings)
+
+  entries = @children_of(section).filter(child => @element(child).is_named(namespace, name))
+  home = "the package's <{section}>"
+  layout.report_strays(@document, namespace, name, entries, home, edit findings)
 }
 
 // Returns the elements in the section `section`, and reports any that aren't called `name`.
