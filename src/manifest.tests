@@ -42,3 +42,16 @@ test "only audio, video and fonts are remote without a warning" {
       "7:7: warning: https://example.org/c is remote, which is only for audio, video, fonts and what scripts fetch",
     ]
 }
+
+test "a file on the author's disk, or a URL with no host, isn't a remote resource" {
+  expect item_faults([
+    "<item href='C:/Users/ann/cover.jpg' id='a' media-type='image/jpeg'/>",
+    "<item href='https:/example.org/b.mp3' id='b' media-type='audio/mpeg'/>",
+    "<item href='track:1.mp3' id='c' media-type='audio/mpeg'/>",
+  ])
+    == [
+      `5:7: error: href "C:/Users/ann/cover.jpg" begins with a drive letter, but has to be relative`,
+      `6:7: error: href "https:/example.org/b.mp3" needs // and a host after its scheme`,
+      `7:7: error: href "track:1.mp3" names no host: for a file in the book, write its : as %3A`,
+    ]
+}
