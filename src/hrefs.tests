@@ -25,3 +25,37 @@ test "a guide leads to files in the manifest" {
   expect faults(source) == [`9:12: error: href "cover.xhtml" names no file in the manifest`]
   expect checked(source).links.of_kind(:other).has("guide toc -> EPUB/nav.xhtml")
 }
+
+// A URL is drawn as a scheme, some slashes and the rest. A browser would mend too few slashes or
+// too many, but the URL isn't valid.
+table Scheme | text: Str | is_drive: Bool | is_web: Bool {
+  drive      | "C"       | true           | false
+  low_drive  | "d"       | true           | false
+  http       | "http"    | false          | true
+  https      | "HTTPS"   | false          | true
+  ftp        | "ftp"     | false          | false
+  urn        | "urn"     | false          | false
+}
+
+table Rest  | text: Str             | begins_with_name: Bool {
+  nothing   | ""                    | false
+  query     | "?a"                  | false
+  port_only | ":80/a"               | false
+  user_only | "ann@/a"              | false
+  name      | "example.org"         | true
+  path      | "example.org/a.mp3"   | true
+  whole     | "ann@[::1]:80/a//b?c" | true
+}
+
+test "an href leaves the book only for a host, or a link's for a name such as a URN" {
+  (scheme, slashes, rest) = (each(Scheme.all), each(0..=3), each(Rest.all))
+  href = "{scheme.text}:{"/".repeat(slashes)}{rest.text}"
+  is_on_host = not scheme.is_drive and slashes == 2 and rest.begins_with_name
+  is_name = not scheme.is_drive and not scheme.is_web
+
+  item = "<item id='a' href='{href}' media-type='audio/mpeg'/>"
+  expect checked(package_with(manifest: item)).findings.count(:error)
+    == if is_on_host { 0 } else { 1 }
+  expect checked(package_with(metadata: "<link href='{href}'/>")).findings.count(:error)
+    == if is_on_host or is_name { 0 } else { 1 }
+}
