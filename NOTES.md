@@ -24,6 +24,8 @@
 - Media types are compared without their case and parameters. `text/html` isn't a content document.
 - Spaces around an attribute's value are ignored. A space inside a URL is an error, but the URL is
   still followed.
+- A remote item needs a host, as in `https://example.org/a.mp3`. A link may also be a name, such as
+  `urn:…` or `mailto:…`. A drive's path (`C:/…`) is an error anywhere, as is `http:` or `https:` with no host.
 - `refines` is a URL: `#id` and `package.opf#id` name an element, and anything else has to be a file in
   the manifest. The fragment of a URL into another file isn't checked.
 - An unknown attribute with no prefix is an error on `<item>`, `<itemref>` and EPUB 3's `<meta>`.

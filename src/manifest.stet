@@ -139,7 +139,9 @@ fn read_item(
         item.is_in_book = true
       }
     }
-    :remote(url) => if not can_be_remote(media_type) {
+    :remote(url) => if not urls.has_host(url) {
+      findings.error(href.at, "href \"{href.value}\" names neither a file in the book nor a host")
+    } else if not can_be_remote(media_type) {
       findings.warning(
         href.at,
         "{url} is remote, which is only for audio, video, fonts and what scripts fetch",

@@ -52,6 +52,6 @@ test "a file on the author's disk, or a URL with no host, isn't a remote resourc
     == [
       `5:7: error: href "C:/Users/ann/cover.jpg" begins with a drive letter, but has to be relative`,
       `6:7: error: href "https:/example.org/b.mp3" needs // and a host after its scheme`,
-      `7:7: error: href "track:1.mp3" names no host: for a file in the book, write its : as %3A`,
+      `7:7: error: href "track:1.mp3" names neither a file in the book nor a host`,
     ]
 }

@@ -23,6 +23,8 @@ pub table Problem | reason: Str {
   backslash       | "has a backslash, where a URL needs /"
   data_or_file    | "is a data: or file: URL, which EPUB doesn't allow here"
   absolute        | "begins with /, but has to be relative"
+  drive           | "begins with a drive letter, but has to be relative"
+  no_host         | "needs // and a host after its scheme"
   query           | "has a query, which a file in the book can't take"
   bad_escape      | "has a % that doesn't begin the escape of a character that a name can have"
   empty_name      | "has an empty name in its path"
@@ -39,6 +41,18 @@ fn scheme_of(url: Str) -> Text? {
   }
 
   scheme.lower_ascii()
+}
+
+const authority_ends = ascii_set("/?")
+
+// Whether a URL that has a scheme, and no fragment, goes on with // and a host.
+pub fn has_host(url: Str) -> Bool {
+  (_, some(rest)) = url.cut(':') else return false
+  after_slashes = rest.strip_prefix("//") else return false
+  authority =
+    after_slashes.first_bytes(after_slashes.find_in(authority_ends) else after_slashes.size)
+  host_and_port = authority.cut_last('@').1 else authority
+  not host_and_port.is_empty() and not host_and_port.starts_with(":")
 }
 
 // Each name is decoded before it's looked at, since %2e%2e climbs just as .. does.
@@ -77,5 +91,7 @@ pub fn resolve(base: Str, url: Str) -> Target {
   scheme = scheme_of(address)
     else return Target { place: :local(resolve_path(base, address)), fragment }
   if scheme is "data" | "file" { fail Problem.data_or_file }
+  if scheme.size == 1 { fail Problem.drive }
+  if scheme is "http" | "https" and not has_host(address) { fail Problem.no_host }
   Target { place: :remote(address), fragment }
 }
