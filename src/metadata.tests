@@ -56,3 +56,15 @@ test "the book has one date, though its parts can have their own" {
     """))
     == ["4:1: error: dcterms:modified is already given at 2:183"]
 }
+
+test "a misspelled refines is reported in a collection, and on a link" {
+  collection = """
+    <collection role='index'><metadata>
+    <meta refine='#nobody' property='p'>v</meta></metadata></collection></package>
+    """
+  source = package_with(metadata: "<link refine='#nobody' rel='record' href='r.xml'/>")
+  expect faults(source.replace("</package>", collection)) == [
+    "3:7: error: <link> has no attribute called refine",
+    "9:7: error: <meta> has no attribute called refine",
+  ]
+}
