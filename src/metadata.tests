@@ -68,3 +68,43 @@ test "a misspelled refines is reported in a collection, and on a link" {
     "9:7: error: <meta> has no attribute called refine",
   ]
 }
+
+// The places that a metadata entry can be in.
+type Home = package | collection | inner_collection | another_entry
+
+fn messages_about(entry: Str, home: Home) -> List<Text> {
+  metadata = "<metadata xmlns:dc='http://purl.org/dc/elements/1.1/'>{entry}</metadata>"
+  collection = "<collection role='a'>{metadata}</collection>"
+  source = match home {
+    :package => package_with(metadata: entry)
+    :collection => package_with().replace("</spine>", "</spine>{collection}")
+    :inner_collection =>
+      package_with().replace("</spine>", "</spine><collection role='b'>{collection}</collection>")
+    :another_entry => package_with(metadata: "<meta name='a' content='b'>{entry}</meta>")
+  }
+
+  faults(source).map(line => "{line.cut(' ').1 else line}")
+}
+
+test "each attribute of a meta or a link is accepted, and noticed if it's misspelled" {
+  (tag, names, end) = each(
+    ("<meta property='p'", "refines id scheme dir", ">v</meta>"),
+    ("<link href='r.xml'", "refines id rel properties media-type hreflang", "/>"),
+  )
+  home = each(Home.all)
+  for name in names.words() {
+    value = if name == "refines" { "#title" } else { "x" }
+    expect messages_about("{tag} {name}='{value}'{end}", home) == []
+    expect messages_about("{tag} {name}x='{value}'{end}", home)
+      == ["error: {tag[..5]}> has no attribute called {name}x"]
+  }
+}
+
+test "an entry needs its value and property wherever it is" {
+  (entry, message) = each(
+    ("<dc:creator/>", "error: <dc:creator> has no value"),
+    ("<meta property='p'/>", "error: <meta> has no value"),
+    ("<meta>v</meta>", "error: <meta> needs a value for property"),
+  )
+  expect messages_about(entry, each(Home.all)) == [message]
+}
