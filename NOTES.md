@@ -28,7 +28,7 @@
   `urn:…` or `mailto:…`. A drive's path (`C:/…`) is an error anywhere, as is `http:` or `https:` with no host.
 - `refines` is a URL: `#id` and `package.opf#id` name an element, and anything else has to be a file in
   the manifest. The fragment of a URL into another file isn't checked.
-- An unknown attribute with no prefix is an error on `<item>`, `<itemref>` and EPUB 3's `<meta>`.
+- An unknown attribute with no prefix is an error on `<item>`, `<itemref>`, `<link>` and EPUB 3's `<meta>`.
 - There are only two warnings: a remote item that isn't audio, video or a font, and a
   `<meta name="cover">` that names no item.
 - Every rootfile in the container is checked. If none can be found, the checker doesn't guess at one.

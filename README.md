@@ -45,8 +45,8 @@ is wrong or the folder can't be opened, and 3 if the report couldn't be written.
   mistake in a tag or in the nesting ends the check of that file.
 - **Package:** the version, the sections and their order, valid and unique ids, and `unique-identifier`.
   An `<item>`, `<itemref>` or `<reference>` outside its place is an error, and so is text between entries.
-- **Metadata:** an identifier, a title, a language and one `dcterms:modified`; no empty values;
-  `refines` and its cycles, in collections too; the files that `<link>`s name.
+- **Metadata:** an identifier, a title, a language and one `dcterms:modified`. In collections too: no
+  empty values, `refines` and its cycles, and the files that `<link>`s name.
 - **Manifest:** each item's attributes, and that its file is readable, in the book and listed once;
   `fallback` and its cycles; `media-overlay`; the `nav` and `cover-image` items.
 - **Spine:** each entry's item, or one along its fallback chain, is an existing XHTML or SVG document

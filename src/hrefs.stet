@@ -75,6 +75,11 @@ fn check_link(
   claim link_is_checked(package, link, findings)
   claim link_was_looked_up(package, link, findings)
 
+  attributes.allow_only(
+    link,
+    ["href", "hreflang", "id", "media-type", "properties", "refines", "rel"],
+    edit findings,
+  )
   href = attributes.required(link, "href", edit findings) else return
   target = attributes.resolve_url(package.path, "href", href, edit findings) else return
   links.add(:other, "link {link.attribute("rel")?.value else "(no rel)"}", "{target.place}")

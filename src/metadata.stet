@@ -121,9 +121,11 @@ pub fn check(package: Package, edit links: Links, edit findings: Findings) {
   claim findings.keeps(old findings)
   claim identifier_is_checked(package, findings)
 
+  // Collections have metadata too, and can nest.
+  for element in package.document.elements { check_entry(element, edit findings) }
+
   section_at = package.element(package.sections("metadata").first() else return).at
   entries = package.children_of("metadata")
-  for index in entries { check_entry(package.element(index), edit findings) }
   for name in ["identifier", "title", "language"] {
     if not entries.any(index => package.element(index).is_named(dublin_core, name)) {
       findings.error(section_at, "the metadata has no <dc:{name}>")
