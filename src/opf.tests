@@ -58,3 +58,10 @@ test "an entry that has lost its < is reported" {
   expect faults(package_with(spine: "itemref idref='two'/>"))
     == [`6:12: error: <spine> can't hold text, but has "itemref idref='two'/>"`]
 }
+
+test "a guide comes after the spine, and only once" {
+  expect faults(package_with().replace("<spine>", "<guide/><spine>"))
+    == ["1:1: error: the order has to be <metadata>, <manifest>, <spine>, <guide>"]
+  expect faults(package_with().replace("</spine>", "</spine><guide/>\n<guide/>"))
+    == ["9:1: error: a package can have only one <guide>"]
+}
