@@ -65,3 +65,23 @@ test "a guide comes after the spine, and only once" {
   expect faults(package_with().replace("</spine>", "</spine><guide/>\n<guide/>"))
     == ["9:1: error: a package can have only one <guide>"]
 }
+
+type Tag = metadata | manifest | spine | guide | bindings | collection
+
+// EPUB 3.3's grammar: metadata, manifest, spine, guide?, bindings?, collection*
+fn is_grammatical(tags: [Tag]) -> Bool {
+  [:metadata, :manifest, :spine, ..] = tags else return false
+  var at = 3
+  if tags.get(at) == :guide { at += 1 }
+  if tags.get(at) == :bindings { at += 1 }
+  tags[at..].all(tag => tag == :collection)
+}
+
+test "a package's sections pass exactly when EPUB's grammar allows them" {
+  sound: List<Tag> = [:metadata, :manifest, :spine]
+  var tags = copy sound
+  for _ in 0..each(0..=3) { tags.insert(each(0..=tags.size), each(Tag.all)) }
+  sections = tags.map(tag => "<{tag.name}/>").join("")
+  source = "<package xmlns='{namespace}' version='3.0'>{sections}</package>"
+  expect faults(source).is_empty() == is_grammatical(tags)
+}
