@@ -18,8 +18,15 @@ pub type Package {
 }
   claim every id: Text { @ids.get(id) == first_with_id(@document.elements, id) }
 
-const required_sections: List<Text> = ["metadata", "manifest", "spine"]
-const optional_sections: List<Text> = ["guide", "bindings", "collection"]
+// These are in the order that they have to come in.
+table Section | is_required: Bool | can_repeat: Bool {
+  metadata    | true              | false
+  manifest    | true              | false
+  spine       | true              | false
+  guide       | false             | false
+  bindings    | false             | false
+  collection  | false             | true
+}
 
 const textless: List<Text> = [
   "package", "metadata", "link", "manifest", "item", "spine", "itemref", "guide", "reference",
@@ -50,25 +57,31 @@ fn index_ids(elements: [Element], edit findings: Findings) -> Map<Text, Size> {
 
 fn check_sections(document: xml.Document, edit findings: Findings) {
   root = document.elements[0]
-  var seen = List<Text>()
+  var seen = List<Section>()
   for index in root.children {
-    section = document.elements[index]
-    if section.is_one_of(namespace, optional_sections) { continue }
-    if not section.is_one_of(namespace, required_sections) {
-      findings.error(section.at, "<{section.tag}> doesn't belong in <package>")
-    } else if seen.has(section.name) {
-      findings.error(section.at, "a package can have only one <{section.name}>")
-    } else {
-      seen.push(section.name)
+    element = document.elements[index]
+    section = Section.all.first_where(each => element.is_named(namespace, each.name)) else {
+      findings.error(element.at, "<{element.tag}> doesn't belong in <package>")
+      continue
+    }
+
+    if not seen.has(section) {
+      seen.push(section)
+    } else if not section.can_repeat {
+      findings.error(element.at, "a package can have only one <{section.name}>")
     }
   }
 
-  for name in required_sections {
-    if not seen.has(name) { findings.error(root.at, "the package has no <{name}>") }
+  wanted = Section.all.filter(section => section.is_required or seen.has(section))
+  for section in wanted {
+    if not seen.has(section) {
+      findings.error(root.at, "the package has no <{section.name}>")
+    }
   }
 
-  if seen != required_sections.filter(name => seen.has(name)) {
-    findings.error(root.at, "the order has to be <metadata>, <manifest>, <spine>")
+  if seen != wanted.filter(section => seen.has(section)) {
+    order = wanted.map(section => "<{section.name}>").join(", ")
+    findings.error(root.at, "the order has to be {order}")
   }
 }
 

@@ -23,7 +23,7 @@ test "the sections come once each, in order, under any prefix" {
     """
   expect faults(source) == [
     "1:1: error: the package has no <metadata>",
-    "1:1: error: the order has to be <metadata>, <manifest>, <spine>",
+    "1:1: error: the order has to be <metadata>, <manifest>, <spine>, <guide>",
     "3:1: error: a package can have only one <spine>",
     "4:1: error: <metadata> doesn't belong in <package>",
   ]
