@@ -59,3 +59,11 @@ test "an href leaves the book only for a host, or a link's for a name such as a 
   expect checked(package_with(metadata: "<link href='{href}'/>")).findings.count(:error)
     == if is_on_host or is_name { 0 } else { 1 }
 }
+
+test "an odd fragment doesn't fail a sound link, or hide a missing file" {
+  source = package_with(metadata: """
+    <link href="https://example.org/report#caf%E9" rel="a11y:certifierReport"/>
+    <link href="gone.xml#caf%E9" rel="record"/>
+    """)
+  expect faults(source) == ["4:7: error: the file EPUB/gone.xml doesn't exist"]
+}
