@@ -44,3 +44,20 @@ test "no URL resolves to a path that could leave the book" (pieces: List<Piece>)
   target = from_package(pieces.map(piece => piece.text).join("")) catch _ { return }
   expect target.place is :local(path) and path.split('/').all(name => name is not "" | "." | "..")
 }
+
+table Ending | text: Str {
+  plain      | "a"
+  percent    | "%"
+  utf8       | "%C3%A9"
+  latin1     | "%E9"
+  slash      | "/"
+  backslash  | `\`
+  query      | "?"
+  hash       | "#"
+}
+
+test "no fragment changes where a URL into another file leads" (endings: List<Ending>) {
+  url = each("a.xhtml", "../a", "https://example.org", "urn:a")
+  target = from_package("{url}#{endings.map(ending => ending.text).join("")}")
+  expect target.place == from_package(url).place and target.fragment is not none
+}
