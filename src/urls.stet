@@ -16,6 +16,7 @@ pub Place is Shown {
   fn text(self) -> Text { @address() }
 }
 
+// A fragment is decoded only if it's an id in the same file. Other files' aren't looked into.
 pub data Target { place: Place, fragment: Text? = none }
 
 pub table Problem | reason: Str {
@@ -78,20 +79,22 @@ fn resolve_path(base: Str, relative: Str) -> Text {
   names.join("/")
 }
 
-// `base` is the path of the file that the URL is in, or empty to start at the book's top.
-pub fn resolve(base: Str, url: Str) -> Target {
-  if url.is_empty() { fail Problem.empty }
-  (address, written_fragment) = url.cut('#')
+// `address` is a URL without its fragment.
+fn resolve_address(base: Str, address: Str) -> Place {
   if address.has('\\') { fail Problem.backslash }
-  var fragment: Text? = none
-  if written_fragment is some(written) {
-    fragment = written.percent_decode() else fail Problem.bad_escape
-  }
-
-  scheme = scheme_of(address)
-    else return Target { place: :local(resolve_path(base, address)), fragment }
+  scheme = scheme_of(address) else return :local(resolve_path(base, address))
   if scheme is "data" | "file" { fail Problem.data_or_file }
   if scheme.size == 1 { fail Problem.drive }
   if scheme is "http" | "https" and not has_host(address) { fail Problem.no_host }
-  Target { place: :remote(address), fragment }
+  :remote(address)
+}
+
+// `base` is the path of the file that the URL is in, or empty to start at the book's top.
+pub fn resolve(base: Str, url: Str) -> Target {
+  if url.is_empty() { fail Problem.empty }
+  (address, fragment) = url.cut('#')
+  place = resolve_address(base, address)
+  written = fragment else return Target { place }
+  if place != :local(base) { return Target { place, fragment: written } }
+  Target { place, fragment: written.percent_decode() else fail Problem.bad_escape }
 }
