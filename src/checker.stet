@@ -145,6 +145,9 @@ pub fn check_book(edit book: Book) -> Report {
     }
   }
 
+  // Each is checked on the bytes that were read from its own path.
+  claim before check_package(path, file, _) { Book.read(_, path) returned file }
+
   claim every container.rootfiles(_, found) returned _ { result.files[0].findings.keeps(found) }
 
   var findings = Findings(), packages = List<FileReport>()
