@@ -6,6 +6,17 @@
   chain goes on into a cycle. Those faults are errors of their own, so the book still fails.
 - **Does a remote XHTML or SVG document "exist"?** Here it doesn't: nothing is fetched, and EPUB wants
   content documents inside the book.
+- **Should a DOCTYPE's declarations be read?** Here they're skipped. So a valid book fails if it uses an
+  entity that it declares, or has a lone quote in a `<?…?>` there. A book passes though its DOCTYPE is
+  malformed or repeated, or gives an attribute a default (`<!ATTLIST item fallback …>`) that makes a
+  cycle. The alternatives are to read them, with a limit on expansion, or to warn of any.
+- **Should a remote image or style sheet fail the book?** Here it's a warning, and the exit code is 0,
+  since EPUB allows it if a script fetches it and the chapters aren't read. It could be an error unless
+  some item is marked `scripted`.
+- **Should a symbolic link that stays inside the book be followed?** Here it's an error, though `zip`
+  would pack the file that it leads to.
+- **Should a mistake in a tag or in the nesting end the check of a file?** Here it does, so the file's
+  other faults show only once it's mended. Reading on would mean guessing at the structure.
 
 ## Rules that must always hold
 1. A spine entry passes exactly when its item, or one along its fallback chain, is declared as XHTML or
@@ -34,4 +45,7 @@
 - Every rootfile in the container is checked. If none can be found, the checker doesn't guess at one.
 - Paths in the report start at the book's folder. Lines and columns count from 1, in characters.
 - Only a file's first invalid byte and first forbidden character are reported.
-- In the list of links, long values are cut at 120 bytes. Control characters are shown as U+FFFD.
+- A `--` in a comment, or a `]]>` in text, is located at the start of that comment or text. Text between
+  entries is located at the element that holds it.
+- In the list of links, a long value that's quoted from an element is cut at 120 bytes, but the reference
+  itself is shown whole. Control characters are shown as U+FFFD.

@@ -62,8 +62,9 @@ is wrong or the folder can't be opened, and 3 if the report couldn't be written.
 - Vocabularies: `prefix`, the names and values of properties (fixed layout, durations, roles), a link's
   `rel` and media type, language tags, text and page direction, and the syntax of identifiers.
 - The rules of `<collection>` and `<bindings>`, the rest of the package's schema, and EPUB 2 packages.
-- DTDs. A DOCTYPE's declarations are skipped, and using an entity that it declares is reported as an
-  error, though EPUB allows it.
+- DTDs. A DOCTYPE's declarations are skipped and its syntax isn't checked. Attribute defaults aren't
+  applied, and using an entity that it declares is reported as an error, though EPUB allows it.
+- XML's finer rules on namespaces, such as that the reserved ones can't be bound again.
 
 ## What's proved, and what's only tested
 The proofs about a package start from its elements and attributes, as the XML reader gave them, and from
@@ -78,7 +79,7 @@ Proved:
 - **The spine.** An entry that names an item is reported as unreadable exactly when neither that item nor
   any along its chain is declared as XHTML or SVG and is in the book. An item is in the book only if its
   href resolves to a local path, and then exactly when the disk said that the file is there.
-- **Cycles.** Each one is reported as an error, once, at its first member, with a message that's made
+- **Cycles.** Each one is reported as an error, once, at one of its members, with a message that's made
   from exactly its members, in order. Nothing else is reported as a cycle.
 - **Broken references.** Whatever else is wrong in a package that could be read, there's an error at each
   `idref`, `fallback`, `refines`, `media-overlay` and `toc` that names nothing, at each item's or link's
@@ -96,11 +97,12 @@ Proved:
 
 Only tested:
 - What the proofs start from: reading the XML and its positions, finding the container's rootfiles,
-  resolving a URL, dropping a media type's case and parameters, and looking for a file on the disk.
-- What's printed: the messages' words, including the names in a cycle, and the list of links, including
-  that the document shown for an entry is the first along its chain.
+  resolving a URL and telling whether it's remote, dropping a media type's case and parameters, and
+  looking for a file on the disk and handing that answer to the checks.
+- What's printed: that every recorded finding is, the messages' words, including the names in a cycle,
+  and the list of links, including that the document shown for an entry is the first along its chain.
 - That a sound reference gets no error. Generated books are compared with a plain model.
-- Every other check above, and that none of their faults hides another: 43 faults are tried alone, in
+- Every other check above. To see that none of their faults hides another, 43 faults are tried alone, in
   every pair, all at once and in random mixes.
 - Speed: a chain of 100,000 links takes about half a second.
 
