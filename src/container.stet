@@ -28,6 +28,19 @@ fn read_rootfile(element: xml.Element, edit findings: Findings) -> Rootfile? {
   none
 }
 
+// Returns the <rootfile>s that are in their place, and reports any others.
+fn entries(document: xml.Document, edit findings: Findings) -> List<Size> {
+  claim never panics
+  claim every entry in result { entry < document.elements.size }
+
+  listed = document.children_named(0, namespace, "rootfiles")
+    .flat_map(list => document.children_named(list, namespace, "rootfile"))
+  home = "the container's <rootfiles>"
+  layout.report_strays(document, namespace, "rootfile", listed, home, edit findings)
+  layout.report_text(document, namespace, ["container", "rootfiles", "rootfile"], edit findings)
+  listed
+}
+
 // Returns each package document once. If there are none, an error says why.
 pub fn rootfiles(file: [u8], edit findings: Findings) -> List<Rootfile> {
   claim not result.is_empty() or not findings.has_no_errors()
@@ -39,11 +52,7 @@ pub fn rootfiles(file: [u8], edit findings: Findings) -> List<Rootfile> {
     return []
   }
 
-  layout.report_text(document, namespace, ["container", "rootfiles", "rootfile"], edit findings)
-  listed = document.children_named(0, namespace, "rootfiles")
-    .flat_map(list => document.children_named(list, namespace, "rootfile"))
-  home = "the container's <rootfiles>"
-  layout.report_strays(document, namespace, "rootfile", listed, home, edit findings)
+  listed = entries(document, edit findings)
   if listed.is_empty() {
     findings.error(root.at, "no <rootfile> names a package document")
   }
