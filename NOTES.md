@@ -1,11 +1,6 @@
 # Notes
 
 ## Open questions
-- **Does a spine entry pass if its chain reaches a content document, but is faulty elsewhere?** SPEC.md
-  only says when an entry can't pass. Here it passes, even if an earlier item's file is missing or the
-  chain goes on into a cycle. Those faults are errors of their own, so the book still fails.
-- **Does a remote XHTML or SVG document "exist"?** Here it doesn't: nothing is fetched, and EPUB wants
-  content documents inside the book.
 - **Should a DOCTYPE's declarations be read?** Here they're skipped. So a valid book fails if it uses an
   entity that it declares, or has a lone quote in a `<?…?>` there. A book passes though its DOCTYPE is
   malformed or repeated, or gives an attribute a default (`<!ATTLIST item fallback …>`) that makes a
@@ -13,10 +8,6 @@
 - **Should a remote image or style sheet fail the book?** Here it's a warning, and the exit code is 0,
   since EPUB allows it if a script fetches it and the chapters aren't read. It could be an error unless
   some item is marked `scripted`.
-- **Should a symbolic link that stays inside the book be followed?** Here it's an error, though `zip`
-  would pack the file that it leads to.
-- **Should a mistake in a tag or in the nesting end the check of a file?** Here it does, so the file's
-  other faults show only once it's mended. Reading on would mean guessing at the structure.
 
 ## Rules that must always hold
 1. A spine entry passes exactly when its item, or one along its fallback chain, is declared as XHTML or
@@ -28,10 +19,14 @@
 6. The checker changes nothing, and reads nothing outside the book's folder.
 
 ## Other rules
+- A spine entry passes if its chain reaches a content document, whatever else is wrong with the chain.
+  Those faults are errors of their own, so the book still fails.
+- A remote XHTML or SVG document doesn't exist, as far as the spine is concerned.
+- A mistake in a tag or in the nesting ends the check of that file.
 - If an id is used twice, that's an error, and a reference means the first (for a reference to an item,
   the first item). A broken fallback ends its chain.
 - A file's name has to match exactly, in case and in Unicode form, even on a disk that doesn't care.
-- A symbolic link inside the book isn't followed, and doesn't count as an existing file.
+- No symbolic link in the book is followed, even if it stays inside, so none counts as an existing file.
 - Media types are compared without their case and parameters. `text/html` isn't a content document.
 - Spaces around an attribute's value are ignored. A space inside a URL is an error, but the URL is
   still followed.
