@@ -144,6 +144,15 @@ test "a book can't forge a line of the report, or steer the terminal" with scena
   })
 }
 
+test "a DOCTYPE may hold comments and processing instructions" with scenarios {
+  with_book(() => {
+    doctype = "<!DOCTYPE container [\n  <!-- <!ENTITY a \"]>\"> -->\n] >\n"
+    write_file(container_path, doctype + container_of([rootfile("EPUB/package.opf")]))
+    write_file(package_path, "<!DOCTYPE package [<?note it's?>]>\n" + package_with())
+    expect run_command("-q book") == CommandResult { stdout: "Passed: 0 errors, 0 warnings\n" }
+  })
+}
+
 test "what isn't a folder can't be checked" with scenarios {
   with_book(() => {
     write_file("book.epub", "PK")
