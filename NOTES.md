@@ -2,7 +2,7 @@
 
 ## Open questions
 - **Should a DOCTYPE's declarations be read?** Here they're skipped. So a valid book fails if it uses an
-  entity that it declares, or has a lone quote in a `<?…?>` there. A book passes though its DOCTYPE is
+  entity that it declares. A book passes though its DOCTYPE is
   malformed or repeated, or gives an attribute a default (`<!ATTLIST item fallback …>`) that makes a
   cycle. The alternatives are to read them, with a limit on expansion, or to warn of any.
 - **Should a remote image or style sheet fail the book?** Here it's a warning, and the exit code is 0,

@@ -386,7 +386,11 @@ fn Reader.skip_doctype(edit self, at: Position) {
       some(']') => is_in_brackets = false
       some('"') => _ = @read_through("\"", here, "this quote")
       some('\'') => _ = @read_through("'", here, "this quote")
-      some('<') => if @input.eat("!--") { _ = @read_through("-->", here, "this comment") }
+      some('<') => if @input.eat("!--") {
+        _ = @read_through("-->", here, "this comment")
+      } else if @input.eat("?") {
+        _ = @read_through("?>", at, "this DOCTYPE")
+      }
       some(_) => {}
     }
   }

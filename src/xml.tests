@@ -136,6 +136,9 @@ test "a prolog that EPUB doesn't allow is reported" {
     ]
   expect slips("<a/><!DOCTYPE a>") == ["1:5: error: a DOCTYPE has to come before the root element"]
   expect refusal("<!DOCTYPE a [<a/>") == "1:1: error: this DOCTYPE is never closed"
+  expect refusal("<!DOCTYPE a [<?b ]><a/>") == "1:1: error: this DOCTYPE is never closed"
+  expect refusal("<!DOCTYPE a [<!-- ]><a/>") == "1:14: error: this comment is never closed"
+  expect refusal("<!DOCTYPE a [<!ENTITY e 'x>]><a/>") == "1:25: error: this quote is never closed"
 }
 
 // These were found by comparing the reader with expat, on damaged documents.
