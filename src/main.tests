@@ -153,6 +153,19 @@ test "a DOCTYPE may hold comments and processing instructions" with scenarios {
   })
 }
 
+test "a DOCTYPE can't give an item a fallback unseen" with scenarios {
+  with_book(() => {
+    prolog = """
+      <?xml version="1.0" encoding="UTF-8"?>
+      <!DOCTYPE package [<!ATTLIST item fallback CDATA "nav">]>
+      """
+    write_file(package_path, "{prolog}\n{package_with()}")
+    expect_errors([
+      "EPUB/package.opf:2:1: error: a DOCTYPE's declarations aren't read, so remove them",
+    ])
+  })
+}
+
 test "what isn't a folder can't be checked" with scenarios {
   with_book(() => {
     write_file("book.epub", "PK")
