@@ -42,3 +42,44 @@ fn written(remarks: [Remark]) -> Text { remarks.map(remark => remark.source()).j
 test "a DOCTYPE passes, whatever its comments and instructions say" (remarks: List<Remark>) {
   expect faults_in("<!DOCTYPE a [{written(remarks)}]>") == []
 }
+
+// Whatever isn't a remark: XML's declarations, what only looks like a remark, and plain junk. Each
+// @ stands for some marks.
+const others: List<Text> = [
+  "<!ATTLIST item fallback CDATA '@'>",
+  "<!ENTITY e '@'>",
+  "<!ENTITY % e '@'>",
+  "%e;",
+  "<!ELEMENT a ANY>",
+  "<!NOTATION n SYSTEM '@'>",
+  "<![INCLUDE[<!ELEMENT a ANY>]]>",
+  "<!-- @ -- -->",
+  "<!-- @ --->",
+  "<?xml @?>",
+  "<?XML?>",
+  "<? @?>",
+  "<??>",
+  "<?a#b @?>",
+  "<?1 @?>",
+  "'@'",
+  "<a/>",
+  "junk",
+  ">",
+  "[",
+  "\u{a0}",
+]
+
+const has_declarations = "error: a DOCTYPE's declarations aren't read, so remove them"
+
+test "a DOCTYPE whose brackets hold anything else is refused, once" (
+  before: List<Remark>,
+  inside: List<Mark>,
+  after: List<Remark>,
+) {
+  for other in others {
+    filled = other.replace("@", spelled(inside).replace("'", ""))
+    contents = written(before) + filled + written(after)
+    expect faults_in("<!DOCTYPE a [{contents}]>") == ["1:1: {has_declarations}"]
+    expect faults_in("<!DOCTYPE a [{contents}{contents}]>") == ["1:1: {has_declarations}"]
+  }
+}
