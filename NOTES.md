@@ -1,10 +1,6 @@
 # Notes
 
 ## Open questions
-- **Should a DOCTYPE's declarations be read?** Here they're skipped. So a valid book fails if it uses an
-  entity that it declares. A book passes though its DOCTYPE is
-  malformed or repeated, or gives an attribute a default (`<!ATTLIST item fallback …>`) that makes a
-  cycle. The alternatives are to read them, with a limit on expansion, or to warn of any.
 - **Should a remote image or style sheet fail the book?** Here it's a warning, and the exit code is 0,
   since EPUB allows it if a script fetches it and the chapters aren't read. It could be an error unless
   some item is marked `scripted`.
@@ -17,6 +13,7 @@
 4. One broken reference never hides an unrelated fault.
 5. Every fault says where it is, and a book with an error never exits with 0.
 6. The checker changes nothing, and reads nothing outside the book's folder.
+7. No book passes with a DOCTYPE that could change what its container or package says.
 
 ## Other rules
 - A spine entry passes if its chain reaches a content document, whatever else is wrong with the chain.
@@ -40,7 +37,11 @@
 - Every rootfile in the container is checked. If none can be found, the checker doesn't guess at one.
 - Paths in the report start at the book's folder. Lines and columns count from 1, in characters.
 - Only a file's first invalid byte and first forbidden character are reported.
-- A `--` in a comment, or a `]]>` in text, is located at the start of that comment or text. Text between
-  entries is located at the element that holds it.
+- In a DOCTYPE's brackets, a comment that contains `--`, or a `<?…?>` whose name is missing, invalid or
+  `xml`, is neither a comment nor an instruction, so it gets the error about declarations.
+- A `]` or a `>` closes nothing if it's in a DOCTYPE's quotes, comments, `<?…?>` or `<![…]]>`. If one of
+  those is never closed, neither is the DOCTYPE, and that ends the check of the file.
+- A `--` in any other comment, or a `]]>` in text, is located at the start of that comment or text. Text
+  between entries is located at the element that holds it.
 - In the list of links, a long value that's quoted from an element is cut at 120 bytes, but the reference
   itself is shown whole. Control characters are shown as U+FFFD.

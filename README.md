@@ -62,8 +62,9 @@ is wrong or the folder can't be opened, and 3 if the report couldn't be written.
 - Vocabularies: `prefix`, the names and values of properties (fixed layout, durations, roles), a link's
   `rel` and media type, language tags, text and page direction, and the syntax of identifiers.
 - The rules of `<collection>` and `<bindings>`, the rest of the package's schema, and EPUB 2 packages.
-- DTDs. A DOCTYPE's declarations are skipped and its syntax isn't checked. Attribute defaults aren't
-  applied, and using an entity that it declares is reported as an error, though EPUB allows it.
+- DTDs. A DOCTYPE's declarations aren't read, so they're an error, and so is using an entity that they
+  declare. **This refuses some books that EPUB allows.** To have one pass, remove the declarations, and
+  write out their entities and default attributes.
 - XML's finer rules on namespaces, such as that the reserved ones can't be bound again.
 
 ## What's proved, and what's only tested

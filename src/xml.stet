@@ -105,6 +105,13 @@ pub fn is_plain_name(text: Str) -> Bool {
   text.chars.first() is some(first) and is_name_start(first) and text.chars.all(is_name_char)
 }
 
+// Whether `text` is a plain name, with or without a prefix.
+fn is_name(text: Str) -> Bool {
+  (first, second) = text.cut(':')
+  local = second else return is_plain_name(first)
+  is_plain_name(first) and is_plain_name(local)
+}
+
 // Counts on from the last call, so that a document on one long line still takes linear time.
 fn Reader.position(edit self) -> Position {
   for c in @input.text_since(@counted_bytes).chars { @counted_position.advance(c) }
@@ -119,11 +126,7 @@ fn Reader.read_name(edit self, what: Str) -> Text {
 
   at = @position()
   name: Text = @input.eat_chars_while(c => c == ':' or is_name_char(c))
-  (first, second) = name.cut(':')
-  if not is_plain_name(first) or (second is some(local) and not is_plain_name(local)) {
-    fail Malformed { at, message: "expected {what}" }
-  }
-
+  if not is_name(name) { fail Malformed { at, message: "expected {what}" } }
   name
 }
 
@@ -361,38 +364,88 @@ fn Reader.read_instruction(edit self, at: Position) {
   }
 }
 
-// Skips what follows the <!DOCTYPE at `at`, including any declarations between [ and ].
-fn Reader.skip_doctype(edit self, at: Position) {
+// Whether XML allows `inside` between <!-- and -->.
+fn is_comment(inside: Str) -> Bool { not inside.contains("--") and not inside.ends_with("-") }
+
+// Whether `inside` makes a processing instruction, between <? and ?>.
+fn is_instruction(inside: Str) -> Bool {
+  name = inside.first_bytes(inside.find_in(spaces) else inside.size)
+  is_name(name) and not name.equals_no_case_ascii("xml")
+}
+
+// Skips one character of the DOCTYPE at `at`, or all of a part whose ] and > close nothing. Returns
+// whether that was white space, a comment or a processing instruction.
+fn Reader.skip_doctype_piece(edit self, at: Position) -> Bool {
+  claim if succeeds { @input.remaining() < (old @input).remaining() }
+
+  here = @position()
+  if @input.eat("<!--") {
+    return is_comment(@read_through("-->", here, "this comment"))
+  }
+
+  if @input.eat("<?") {
+    return is_instruction(@read_through("?>", at, "this DOCTYPE"))
+  }
+
+  match @input.next() {
+    none => fail Malformed { at, message: "this DOCTYPE is never closed" }
+    some(' ' | '\t' | '\n') => return true
+    some('"') => _ = @read_through("\"", here, "this quote")
+    some('\'') => _ = @read_through("'", here, "this quote")
+    some('<') => if @input.eat("![") { _ = @read_through("]]>", at, "this DOCTYPE") }
+    some(_) => {}
+  }
+
+  false
+}
+
+// Skips what follows a [ in the DOCTYPE at `at`, through its ]. Returns whether there was anything
+// but white space, comments and processing instructions.
+fn Reader.skip_brackets(edit self, at: Position) -> Bool {
   claim if succeeds { @input.remaining() <= (old @input).remaining() }
 
-  if not @elements.is_empty() {
+  var has_declarations = false
+  while not @input.eat("]") {
+    decreases @input.remaining()
+
+    if not @skip_doctype_piece(at) { has_declarations = true }
+  }
+
+  has_declarations
+}
+
+// Reads what follows the <!DOCTYPE at `at`. Declarations could change what the document says, and
+// aren't read, so they're refused.
+fn Reader.read_doctype(edit self, at: Position) {
+  claim if succeeds { @input.remaining() <= (old @input).remaining() }
+
+  is_late = not @elements.is_empty()
+  if is_late {
     @findings.error(at, "a DOCTYPE has to come before the root element")
   }
 
   @input.skip_while(spaces)
   _ = @input.eat_until_one_of(doctype_name_ends)
   @input.skip_while(spaces)
-  if @input.eat("SYSTEM") or @input.eat("PUBLIC") {
+  is_external = @input.eat("SYSTEM") or @input.eat("PUBLIC")
+  if is_external {
     @findings.error(at, "EPUB doesn't allow this file's DOCTYPE to name an external DTD")
   }
 
-  var is_in_brackets = false
-  loop {
-    here = @position()
-    match @input.next() {
-      none => fail Malformed { at, message: "this DOCTYPE is never closed" }
-      some('>') if not is_in_brackets => return
-      some('[') => is_in_brackets = true
-      some(']') => is_in_brackets = false
-      some('"') => _ = @read_through("\"", here, "this quote")
-      some('\'') => _ = @read_through("'", here, "this quote")
-      some('<') => if @input.eat("!--") {
-        _ = @read_through("-->", here, "this comment")
-      } else if @input.eat("?") {
-        _ = @read_through("?>", at, "this DOCTYPE")
-      }
-      some(_) => {}
+  var has_declarations = false
+  while not @input.eat(">") {
+    decreases @input.remaining()
+
+    if not @input.eat("[") {
+      _ = @skip_doctype_piece(at)
+    } else if @skip_brackets(at) {
+      has_declarations = true
     }
+  }
+
+  if is_late or is_external { return }
+  if has_declarations {
+    @findings.error(at, "a DOCTYPE's declarations aren't read, so remove them")
   }
 }
 
@@ -404,14 +457,13 @@ fn Reader.read_piece(edit self) {
 
   at = @position()
   if @input.eat("<!--") {
-    comment = @read_through("-->", at, "this comment")
-    if comment.contains("--") or comment.ends_with("-") {
+    if not is_comment(@read_through("-->", at, "this comment")) {
       @findings.error(at, "a comment can't contain --")
     }
   } else if @input.eat("<![CDATA[") {
     @add_text(@read_through("]]>", at, "this CDATA section"), at)
   } else if @input.eat("<!DOCTYPE") {
-    @skip_doctype(at)
+    @read_doctype(at)
   } else if @input.eat("<?") {
     @read_instruction(at)
   } else if @input.eat("</") {

@@ -120,7 +120,7 @@ test "a declaration, a DOCTYPE and processing instructions are passed over" {
   source = """
     <?xml version="1.0" encoding="utf-8" standalone="yes"?>
     <?xml-model href="a>b"?>
-    <!DOCTYPE a [ <!-- it's ]> --> <!ENTITY e "]>"> ]>
+    <!DOCTYPE a [ <!-- it's ]> --> <?entity e "]>"?> ]>
     <a><?note?></a>
     """
   expect parsed(source).elements.map(element => "{element.tag} {element.at}") == ["a 4:1"]
@@ -156,8 +156,10 @@ test "a mistyped declaration, instruction or prefix is reported" {
 }
 
 test "a declared entity is reported, and never expanded" {
-  expect slips("<!DOCTYPE a [<!ENTITY e '&e;&e;'>]>\n<a>&e;</a>")
-    == ["2:4: error: &e; isn't one of XML's five entities, or a character that it allows"]
+  expect slips("<!DOCTYPE a [<!ENTITY e '&e;&e;'>]>\n<a>&e;</a>") == [
+    "1:1: error: a DOCTYPE's declarations aren't read, so remove them",
+    "2:4: error: &e; isn't one of XML's five entities, or a character that it allows",
+  ]
 }
 
 const sample = `<?xml version="1.0"?><!DOCTYPE a [<!-- c -->]><a xmlns:p='u' p:b="&#xe9;"><p:c/>&lt;é<![CDATA[x]]></a>`
