@@ -166,6 +166,20 @@ test "a DOCTYPE can't give an item a fallback unseen" with scenarios {
   })
 }
 
+test "a malformed or second DOCTYPE is an error, and hides no other" with scenarios {
+  with_book(() => {
+    container = container_of([rootfile("EPUB/package.opf")])
+    write_file(container_path, "<!DOCTYPE container junk>\n{container}")
+    prolog = "<!DOCTYPE package>\n<!DOCTYPE package [<!ENTITY a \"b\">]>\n"
+    write_file(package_path, prolog + package_with(spine: "<itemref idref='gone'/>"))
+    expect_errors([
+      "META-INF/container.xml:1:1: error: this DOCTYPE is malformed",
+      "EPUB/package.opf:2:1: error: a file can have only one DOCTYPE",
+      `EPUB/package.opf:9:10: error: idref "gone" names no manifest item`,
+    ])
+  })
+}
+
 test "what isn't a folder can't be checked" with scenarios {
   with_book(() => {
     write_file("book.epub", "PK")
