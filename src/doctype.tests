@@ -83,3 +83,85 @@ test "a DOCTYPE whose brackets hold anything else is refused, once" (
     expect faults_in("<!DOCTYPE a [{contents}{contents}]>") == ["1:1: {has_declarations}"]
   }
 }
+
+const is_malformed = "error: this DOCTYPE is malformed"
+
+// What a DOCTYPE can have after its name.
+table Part        | source: Str {
+  nothing         | ""
+  space           | " \n"
+  brackets        | "[ ]"
+  declarations    | "[<!ELEMENT a ANY>]"
+  words           | " b c"
+  closing_bracket | "]"
+  slash           | "/"
+  quotes          | " b '>'"
+  comment         | "<!--c-->"
+  instruction     | "<?c?>"
+}
+
+test "a DOCTYPE passes just if it's a space, a name, and at most one pair of brackets" {
+  good_starts: List<Text> = [" a", "\n\tp:é-1.b"]
+  for start in good_starts + ["", " ", "a", " 1a", " a:", " a#b", " it's"] {
+    for first in Part.all {
+      for second in Part.all {
+        for third in Part.all {
+          parts = [first, second, third]
+          marked = parts.filter(part => part is not :nothing | :space)
+          expected: List<Text> = if parts.has(:declarations) {
+            ["1:1: {has_declarations}"]
+          } else if good_starts.has(start) and (marked == [] or marked == [:brackets]) {
+            []
+          } else {
+            ["1:1: {is_malformed}"]
+          }
+
+          expect faults_in("<!DOCTYPE{start}{parts.map(part => part.source).join("")}>") == expected
+        }
+      }
+    }
+  }
+}
+
+table Doctype | source: Str                             | is_external: Bool | finding_if_first: Str? {
+  plain       | "<!DOCTYPE a>"                          | false             | none
+  declaring   | "<!DOCTYPE a [%e;]>"                    | false             | has_declarations
+  malformed   | "<!DOCTYPE a junk>"                     | false             | is_malformed
+  system      | "<!DOCTYPE a SYSTEM 'a.dtd'>"           | true              | none
+  public      | "<!DOCTYPE 1 PUBLIC 'p' 'a.dtd' [%e;]>" | true              | none
+}
+
+test "only a file's first DOCTYPE can pass, and only before the root" (
+  before: List<Doctype>,
+  inside: List<Doctype>,
+  after: List<Doctype>,
+) {
+  var source = "", expected = List<Text>()
+  for index, doctype in before + inside + after {
+    if index == before.size { source.add("<a>") }
+    if index == before.size + inside.size { source.add("</a>") }
+    source.add("\n{doctype.source}")
+    at = "{index + 2}:1"
+    is_late = index >= before.size
+    if is_late {
+      expected.push("{at}: error: a DOCTYPE has to come before the root element")
+    }
+
+    if doctype.is_external {
+      expected.push("{at}: error: EPUB doesn't allow this file's DOCTYPE to name an external DTD")
+    }
+
+    if is_late or doctype.is_external { continue }
+    if index > 0 {
+      expected.push("{at}: error: a file can have only one DOCTYPE")
+    } else if doctype.finding_if_first is some(finding) {
+      expected.push("{at}: {finding}")
+    }
+  }
+
+  if inside.is_empty() and after.is_empty() { source.add("<a>") }
+  if after.is_empty() { source.add("</a>") }
+  var findings = Findings()
+  expect xml.parse(source, edit findings) is not none
+  expect findings.lines() == expected
+}
