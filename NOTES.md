@@ -39,8 +39,12 @@
 - Only a file's first invalid byte and first forbidden character are reported.
 - In a DOCTYPE's brackets, a comment that contains `--`, or a `<?…?>` whose name is missing, invalid or
   `xml`, is neither a comment nor an instruction, so it gets the error about declarations.
-- A `]` or a `>` closes nothing if it's in a DOCTYPE's quotes, comments, `<?…?>` or `<![…]]>`. If one of
-  those is never closed, neither is the DOCTYPE, and that ends the check of the file.
+- After a DOCTYPE's name, a `]` or a `>` closes nothing if it's in quotes, a comment, `<?…?>` or `<![…]]>`.
+  If one of those is never closed, neither is the DOCTYPE, and that ends the check of the file.
+- A DOCTYPE's name is spelled like an element's, with at most one colon, but needn't be the root's.
+- A DOCTYPE that's after the root's start tag, names an external DTD or is never closed gets an error for
+  each of those. Any other that doesn't pass gets just one, at its `<`: for not being the file's first, or
+  else for its declarations, or else for being malformed.
 - A `--` in any other comment, or a `]]>` in text, is located at the start of that comment or text. Text
   between entries is located at the element that holds it.
 - In the list of links, a long value that's quoted from an element is cut at 120 bytes, but the reference

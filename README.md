@@ -43,6 +43,8 @@ is wrong or the folder can't be opened, and 3 if the report couldn't be written.
 - **Container:** META-INF/container.xml leads to each package document.
 - **XML:** well-formedness, in UTF-8 or UTF-16. It reads on past slips such as a bare `&`, but a
   mistake in a tag or in the nesting ends the check of that file.
+- **DOCTYPE:** at most one in a file, before the root. It can have only a name, and then optionally `[ ]`
+  that holds white space, comments and processing instructions.
 - **Package:** the version, the sections and their order, valid and unique ids, and `unique-identifier`.
   An `<item>`, `<itemref>` or `<reference>` outside its place is an error, and so is text between entries.
 - **Metadata:** an identifier, a title, a language and one `dcterms:modified`. In collections too: no

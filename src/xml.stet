@@ -65,6 +65,7 @@ type Reader {
   elements: List<Element> = [],
   open: List<Size> = [],  // the elements whose end tags are still to come
   namespaces: Map<Text, List<Frozen<Text>>> = Map(),  // each prefix's bindings, the innermost last
+  has_doctype: Bool = false,
   counted_bytes: Size = 0,
   counted_position: Position = Position {},
 }
@@ -84,7 +85,7 @@ spec fn has_every_prefix(
 const spaces = ascii_set(" \t\n")
 const declaration_attributes: List<Text> = ["version", "encoding", "standalone"]
 const text_ends = ascii_set("<&")
-const doctype_name_ends = ascii_set(" \t\n[>")
+const doctype_name_ends = ascii_set(" \t\n[<>")
 
 fn is_name_start(c: Char) -> Bool { c is 'a'..='z' | 'A'..='Z' | '_' or is_wide_name_start(c) }
 
@@ -419,23 +420,26 @@ fn Reader.skip_brackets(edit self, at: Position) -> Bool {
 fn Reader.read_doctype(edit self, at: Position) {
   claim if succeeds { @input.remaining() <= (old @input).remaining() }
 
+  is_repeated = replace(edit @has_doctype, true)
   is_late = not @elements.is_empty()
   if is_late {
     @findings.error(at, "a DOCTYPE has to come before the root element")
   }
 
-  @input.skip_while(spaces)
-  _ = @input.eat_until_one_of(doctype_name_ends)
+  is_spaced = not @input.eat_while(spaces).is_empty()
+  has_name = is_name(@input.eat_until_one_of(doctype_name_ends))
   @input.skip_while(spaces)
   is_external = @input.eat("SYSTEM") or @input.eat("PUBLIC")
   if is_external {
     @findings.error(at, "EPUB doesn't allow this file's DOCTYPE to name an external DTD")
   }
 
-  var has_declarations = false
+  var has_declarations = @input.eat("[") and @skip_brackets(at), has_junk = false
+  @input.skip_while(spaces)
   while not @input.eat(">") {
     decreases @input.remaining()
 
+    has_junk = true
     if not @input.eat("[") {
       _ = @skip_doctype_piece(at)
     } else if @skip_brackets(at) {
@@ -444,8 +448,12 @@ fn Reader.read_doctype(edit self, at: Position) {
   }
 
   if is_late or is_external { return }
-  if has_declarations {
+  if is_repeated {
+    @findings.error(at, "a file can have only one DOCTYPE")
+  } else if has_declarations {
     @findings.error(at, "a DOCTYPE's declarations aren't read, so remove them")
+  } else if has_junk or not (is_spaced and has_name) {
+    @findings.error(at, "this DOCTYPE is malformed")
   }
 }
 
