@@ -43,6 +43,23 @@ test "only audio, video and fonts are remote without a warning" {
     ]
 }
 
+const remote_map = `<item id="map" href="https://example.org/map.jpg" media-type="image/jpeg"/>`
+const is_remote = "is remote, which is only for audio, video, fonts and what scripts fetch"
+
+test "a remote image is an error in a book that has no script to fetch it" {
+  song = `<item id="song" href="https://example.org/song.mp3" media-type="audio/mpeg"/>`
+  expect item_faults([remote_map, song])
+    == ["5:16: error: https://example.org/map.jpg {is_remote}, and no item is marked scripted"]
+}
+
+test "a scripted item makes that a warning, even if its own file is missing" {
+  quiz = `<item id="quiz" href="gone.xhtml" media-type="application/xhtml+xml" properties="remote-resources scripted"/>`
+  expect item_faults([remote_map, quiz]) == [
+    "5:16: warning: https://example.org/map.jpg {is_remote}",
+    "6:17: error: the file EPUB/gone.xhtml doesn't exist",
+  ]
+}
+
 test "a file on the author's disk, or a URL with no host, isn't a remote resource" {
   expect item_faults([
     "<item href='C:/Users/ann/cover.jpg' id='a' media-type='image/jpeg'/>",
