@@ -61,11 +61,22 @@ pub spec fn Item.was_looked_up(self) -> Bool {
   }
 }
 
-// An href that can't be resolved is an error, and so is one whose local file isn't there.
+// Some <item> in the manifest is marked scripted, whatever else is wrong with it.
+spec fn lists_a_script(package: Package) -> Bool {
+  any index in package.listed("manifest", "item") {
+    package.document.elements.get(index) is some(element)
+      and element.attribute("properties") is some(properties)
+      and properties.value.word_list().has("scripted")
+  }
+}
+
+// An href is an error unless its file is in the book, or is remote and something could fetch it.
 pub spec fn Item.has_href_checked(self, package: Package, findings: Findings) -> Bool {
   if package.document.elements.get(@element) is some(element)
       and element.attribute("href") is some(href) {
-    @is_in_book or @place is some(:remote(_)) or findings.has_error(href.at)
+    @is_in_book
+      or (@place is some(:remote(_)) and (can_be_remote(@media_type) or lists_a_script(package)))
+      or findings.has_error(href.at)
   }
 }
 

@@ -60,6 +60,43 @@ test "a scripted item makes that a warning, even if its own file is missing" {
   ]
 }
 
+// The lines that a manifest can have, of which only the first few are remote.
+table Entry     | source: Str                                    | needs_script: Bool                | is_scripted: Bool {
+  image         | "<item href='https://a.test/@' id='@' media-type='image/png'/>" | true             | false
+  style         | "<item href='ftp://a.test/@' id='@' media-type='text/css'/>" | true                | false
+  untyped       | "<item href='https://a.test/@' id='@'/>"       | true                              | false
+  remote_script | "<item href='https://a.test/@' id='@' properties='scripted'/>" | true              | true
+  audio         | "<item href='https://a.test/@' id='@' media-type='audio/mpeg'/>" | false           | false
+  video         | "<item href='https://a.test/@' id='@' media-type='video/mp4'/>" | false            | false
+  font          | "<item href='https://a.test/@' id='@' media-type='font/woff2'/>" | false           | false
+  script        | "<item href='@' id='@' media-type='image/svg+xml' properties='scripted'/>" | false | true
+  bare_script   | "<item properties=' svg&#9;scripted mathml'/>" | false                             | true
+  near_miss     | "<item href='@' id='@' properties='unscripted Scripted a:scripted'/>" | false      | false
+  script_file   | "<item href='scripted' id='scripted' media-type='text/javascript'/>" | false       | false
+  not_an_item   | "<itemref properties='scripted'/>"             | false                             | false
+}
+
+test "what only a script could fetch is an error, or a warning if any item is scripted" (
+  entries: List<Entry>,
+) {
+  var items = List<Text>(), expected = List<Text>()
+  for index, entry in entries {
+    items.push(entry.source.replace("@", "i{index}"))
+    if not entry.needs_script { continue }
+    url = "{if entry == :style { "ftp" } else { "https" }}://a.test/i{index}"
+    expected.push(
+      if entries.any(other => other.is_scripted) {
+        "{index + 5}:7: warning: {url} {is_remote}"
+      } else {
+        "{index + 5}:7: error: {url} {is_remote}, and no item is marked scripted"
+      }
+    )
+  }
+
+  found = faults(package_with(manifest: items.join("\n")))
+  expect found.filter(line => line.contains(is_remote)) == expected
+}
+
 test "a file on the author's disk, or a URL with no host, isn't a remote resource" {
   expect item_faults([
     "<item href='C:/Users/ann/cover.jpg' id='a' media-type='image/jpeg'/>",
