@@ -1,9 +1,7 @@
 # Notes
 
 ## Open questions
-- **Should a remote image or style sheet fail the book?** Here it's a warning, and the exit code is 0,
-  since EPUB allows it if a script fetches it and the chapters aren't read. It could be an error unless
-  some item is marked `scripted`.
+None.
 
 ## Rules that must always hold
 1. A spine entry passes exactly when its item, or one along its fallback chain, is declared as XHTML or
@@ -32,8 +30,11 @@
 - `refines` is a URL: `#id` and `package.opf#id` name an element, and anything else has to be a file in
   the manifest. The fragment of a URL into another file isn't checked.
 - An unknown attribute with no prefix is an error on `<item>`, `<itemref>`, `<link>` and EPUB 3's `<meta>`.
-- There are only two warnings: a remote item that isn't audio, video or a font, and a
-  `<meta name="cover">` that names no item.
+- A remote item that isn't audio, video or a font is an error at its `href`, unless an `<item>` that's
+  directly in the same package's manifest has `scripted` among its `properties`, whatever else is wrong
+  with that item. Then it's a warning. A font is `font/…`, `application/font-sfnt`, `application/font-woff`
+  or `application/vnd.ms-opentype`.
+- The only other warning is for a `<meta name="cover">` that names no item.
 - Every rootfile in the container is checked. If none can be found, the checker doesn't guess at one.
 - Paths in the report start at the book's folder. Lines and columns count from 1, in characters.
 - Only a file's first invalid byte and first forbidden character are reported.

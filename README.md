@@ -50,7 +50,8 @@ is wrong or the folder can't be opened, and 3 if the report couldn't be written.
 - **Metadata:** an identifier, a title, a language and one `dcterms:modified`. In collections too: no
   empty values, `refines` and its cycles, and the files that `<link>`s name.
 - **Manifest:** each item's attributes, and that its file is readable, in the book and listed once;
-  `fallback` and its cycles; `media-overlay`; the `nav` and `cover-image` items.
+  `fallback` and its cycles; `media-overlay`; the `nav` and `cover-image` items. A remote item that isn't
+  audio, video or a font is an error, or just a warning if some item is marked `scripted`.
 - **Spine:** each entry's item, or one along its fallback chain, is an existing XHTML or SVG document
   by its declared media type; no item is repeated; at least one entry is linear.
 - **Left over from EPUB 2:** the spine's `toc`, the `<guide>` and `<meta name="cover">`.
@@ -89,6 +90,8 @@ Proved:
   `href` that can't be resolved or whose local file is lacking, at each `href` in the guide that names no
   file in the manifest, and, if there's a `<metadata>`, at a broken `unique-identifier`. None of these
   checks withdraws an earlier finding.
+- **Remote items.** Unless an item in the same manifest is marked `scripted`, there's an error at the `href`
+  of each remote item that isn't audio, video or a font. Which media types those are is only tested.
 - **The verdict.** Once a book is checked and its report written, the exit code is 0 if no error was
   recorded, and 1 otherwise. No error means that every package document that was found in the container,
   and at least one, was read and checked, that it has no cycle, and that each of its spine entries is

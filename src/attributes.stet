@@ -22,6 +22,13 @@ pub fn required(element: Element, name: Str, edit findings: Findings) -> Attribu
   none
 }
 
+pub fn has_property(element: Element, property: Str) -> Bool {
+  claim result
+    == (element.attribute("properties") is some(given) and given.value.word_list().has(property))
+
+  element.attribute("properties") is some(properties) and properties.value.words().has(property)
+}
+
 // Where `url` leads from the file at `base`, or none if it can't be resolved.
 pub spec fn target_of(base: Str, url: Attribute) -> urls.Target? {
   if urls.resolve(base, url.value) returns target { target } else { none }

@@ -17,11 +17,11 @@ table Lack | href: Str                    | finding: Str {
   missing  | "href='gone"                 | "error: the file EPUB/gone"
   outside  | "href='../../a"              | "leads out of the book's folder"
   absolute | "href='/a"                   | "begins with /, but has to be relative"
-  remote   | "href='https://example.org/" | "warning: https://example.org/"
-  no_href  | "properties='p"              | "error: <item> needs a value for href"
+  remote   | "href='https://example.org/" | ": https://example.org/"
+  no_href  | "xml:lang='p"                | "error: <item> needs a value for href"
 }
 
-data ModelItem { format: Format, lack: Lack?, fallback: Id? }
+data ModelItem { format: Format, lack: Lack?, fallback: Id?, is_scripted: Bool }
 
 data ModelEntry { is_link: Bool, refines: Id? }
 
@@ -47,7 +47,10 @@ fn ModelBook.source(self) -> Text {
 
     fallback: Text = if item.fallback is some(to) { "fallback='i{to}'" } else { "" }
     href = "{item.lack?.href else "href='here"}{id}'"
-    items.push("<item {fallback} id='i{id}' {href} media-type='{item.format.media_type}'/>")
+    properties: Text = if item.is_scripted { "properties='scripted'" } else { "" }
+    items.push(
+      "<item {fallback} id='i{id}' {href} media-type='{item.format.media_type}' {properties}/>"
+    )
   }
 
   for id, is_listed in @is_in_spine {
@@ -124,9 +127,11 @@ test "every fault that the model finds is reported, and no other" (model: ModelB
     expect found.any(each => each.starts_with("{line}:") and each.contains(words))
   }
 
-  // A remote item is only a warning, and all else is an error.
-  expect found.count(each => not each.contains(": error: "))
-    == model.items.count(item => item.lack == :remote)
+  // A remote item is only a warning if any item is scripted, and all else is an error.
+  has_script = model.items.any(item => item.is_scripted)
+  warnings = found.filter(each => not each.contains(": error: "))
+  expect warnings.size == model.items.count(item => has_script and item.lack == :remote)
+  expect warnings.all(each => each.contains(": warning: https://example.org/"))
 }
 
 test "the reading order shows the documents that the model finds" (model: ModelBook) {

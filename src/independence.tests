@@ -71,7 +71,7 @@ const catalog = """
   <item id='o' href='o' media-type='image/svg+xml'>[|<item/>]</item>
     50: error: <item> has to be directly inside the package's <manifest>
   <item href='[|https://example.org/]n' id='n' media-type='image/png' fallback='nav'/></manifest>
-    7: warning: https://example.org/n is remote, which is only for audio, video, fonts and what scripts fetch
+    7: error: https://example.org/n is remote, which is only for audio, video, fonts and what scripts fetch, and no item is marked scripted
   <spine toc='[ncx|x]'><itemref idref='nav'/>
     8: error: toc "x" names no manifest item
   <itemref idref='[i|x]'/>

@@ -112,13 +112,25 @@ fn can_be_remote(media_type: Str) -> Bool {
       | "application/vnd.ms-opentype"
 }
 
+fn has_scripted_item(package: Package) -> Bool {
+  claim never panics
+  claim result == lists_a_script(package)
+
+  package.children_of("manifest").any(index => {
+    element = package.element(index)
+    element.is_named(opf.namespace, "item") and attributes.has_property(element, "scripted")
+  })
+}
+
 fn read_item(
   package: Package,
   index: Size,
+  has_script: Bool,
   absence_of: fn(Str) -> Absence?,
   edit findings: Findings,
 ) -> Item {
   proved require index < package.document.elements.size
+  proved require has_script == lists_a_script(package)
   claim result.element == index and result.is_of(package)
   claim result.was_looked_up()
   claim findings.keeps(old findings) and result.has_href_checked(package, findings)
@@ -153,10 +165,12 @@ fn read_item(
     :remote(url) => if not urls.has_host(url) {
       findings.error(href.at, "href \"{href.value}\" names neither a file in the book nor a host")
     } else if not can_be_remote(media_type) {
-      findings.warning(
-        href.at,
-        "{url} is remote, which is only for audio, video, fonts and what scripts fetch",
-      )
+      message = "{url} is remote, which is only for audio, video, fonts and what scripts fetch"
+      if has_script {
+        findings.warning(href.at, message)
+      } else {
+        findings.error(href.at, "{message}, and no item is marked scripted")
+      }
     }
   }
 
@@ -176,9 +190,10 @@ pub fn read(
   claim every item in result.items { item.was_looked_up() }
   claim every item in result.items { item.has_href_checked(package, findings) }
 
+  has_script = has_scripted_item(package)
   var items = List<Item>(), by_id = Map<Text, Size>(), by_place = Map<Place, Size>()
   for index in package.entries("manifest", "item", edit findings) {
-    item = read_item(package, index, absence_of, edit findings)
+    item = read_item(package, index, has_script, absence_of, edit findings)
     if not item.id.is_empty() and not by_id.has(item.id) { by_id[item.id] = items.size }
     if item.place is some(place) {
       if by_place.get(place) is some(first) {

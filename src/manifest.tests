@@ -32,14 +32,14 @@ test "an href names one whole file that's in the book, and that no other item na
   ]
 }
 
-test "only audio, video and fonts are remote without a warning" {
+test "only audio, video and fonts can always be remote" {
   expect item_faults([
     "<item href='https://example.org/a' id='a' media-type='Audio/MP4; codecs=aac'/>",
     "<item href='https://example.org/b' id='b' media-type='application/font-woff'/>",
     "<item href='https://example.org/c' id='c' media-type='image/png'/>",
   ])
     == [
-      "7:7: warning: https://example.org/c is remote, which is only for audio, video, fonts and what scripts fetch",
+      "7:7: error: https://example.org/c is remote, which is only for audio, video, fonts and what scripts fetch, and no item is marked scripted",
     ]
 }
 
@@ -60,10 +60,10 @@ test "a scripted item makes that a warning, even if its own file is missing" {
   ]
 }
 
-// The lines that a manifest can have, of which only the first few are remote.
+// Some lines that a manifest can have. Each @ stands for a name of the line's own.
 table Entry     | source: Str                                    | needs_script: Bool                | is_scripted: Bool {
   image         | "<item href='https://a.test/@' id='@' media-type='image/png'/>" | true             | false
-  style         | "<item href='ftp://a.test/@' id='@' media-type='text/css'/>" | true                | false
+  style         | "<item href='https://a.test/@' id='@' media-type='text/css'/>" | true              | false
   untyped       | "<item href='https://a.test/@' id='@'/>"       | true                              | false
   remote_script | "<item href='https://a.test/@' id='@' properties='scripted'/>" | true              | true
   audio         | "<item href='https://a.test/@' id='@' media-type='audio/mpeg'/>" | false           | false
@@ -83,7 +83,7 @@ test "what only a script could fetch is an error, or a warning if any item is sc
   for index, entry in entries {
     items.push(entry.source.replace("@", "i{index}"))
     if not entry.needs_script { continue }
-    url = "{if entry == :style { "ftp" } else { "https" }}://a.test/i{index}"
+    url = "https://a.test/i{index}"
     expected.push(
       if entries.any(other => other.is_scripted) {
         "{index + 5}:7: warning: {url} {is_remote}"

@@ -1,4 +1,5 @@
 // The items that a package picks out for a job: navigation, the cover and narration.
+import ./attributes
 import ./findings { Findings }
 import ./links { Links }
 import ./manifest { Item, Manifest, item_named, xhtml }
@@ -17,11 +18,8 @@ fn items_marked(
   claim never panics
   claim every item in result { item.element < package.document.elements.size }
 
-  marked = manifest.items.filter(item => {
-    package.element(item.element).attribute("properties") is some(properties)
-      and properties.value.words().has(property)
-  })
-
+  marked =
+    manifest.items.filter(item => attributes.has_property(package.element(item.element), property))
   for number, item in marked {
     links.add(:other, property, item.label())
     if number > 0 {

@@ -34,7 +34,7 @@ test "an unreadable entry says why" {
   ]))
   expect faults(source) == [
     "5:17: error: the file EPUB/gone doesn't exist",
-    "8:7: warning: https://example.org/a is remote, which is only for audio, video, fonts and what scripts fetch",
+    "8:7: error: https://example.org/a is remote, which is only for audio, video, fonts and what scripts fetch, and no item is marked scripted",
     `10:1: error: spine entry "gone" is unreadable: its file isn't in the book, and it has no fallback`,
     `11:1: error: spine entry "page.xhtml" is unreadable: it isn't XHTML or SVG, and it has no fallback`,
     `12:1: error: spine entry "photo" is unreadable: it isn't XHTML or SVG, and no fallback along its chain is an existing XHTML or SVG document`,
