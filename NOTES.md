@@ -12,6 +12,7 @@ None.
 5. Every fault says where it is, and a book with an error never exits with 0.
 6. The checker changes nothing, and reads nothing outside the book's folder.
 7. No book passes with a DOCTYPE that could change what its container or package says.
+8. An item counts as in the book only if the very file that its href names is there.
 
 ## Other rules
 - A spine entry passes if its chain reaches a content document, whatever else is wrong with the chain.

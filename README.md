@@ -83,6 +83,8 @@ Proved:
 - **The spine.** An entry that names an item is reported as unreadable exactly when neither that item nor
   any along its chain is declared as XHTML or SVG and is in the book. An item is in the book only if its
   href resolves to a local path, and then exactly when the disk said that the file is there.
+- **The very file.** The function that the checks are given for looking up a path asks the book about that
+  same path, and the book says that a file is there only if it opened one by that name.
 - **Cycles.** Each one is reported as an error, once, at one of its members, with a message that's made
   from exactly its members, in order. Nothing else is reported as a cycle.
 - **Broken references.** Whatever else is wrong in a package that could be read, there's an error at each
@@ -103,8 +105,9 @@ Proved:
 
 Only tested:
 - What the proofs start from: reading the XML and its positions, finding the container's rootfiles,
-  resolving a URL and telling whether it's remote, dropping a media type's case and parameters, and
-  looking for a file on the disk and handing that answer to the checks.
+  resolving a URL and telling whether it's remote, dropping a media type's case and parameters, comparing
+  a name with the folder's listing, and passing that function down to the checks. Twenty names that differ
+  in case, escapes, accents or folder are each tried as the only file, and as the only one that's missing.
 - What's printed: that every recorded finding is, the messages' words, including the names in a cycle,
   and the list of links, including that the document shown for an entry is the first along its chain.
 - That a sound reference gets no error. Generated books are compared with a plain model.

@@ -75,6 +75,10 @@ fn absence_for(reason: system.FsError) -> Absence {
 
 // A reading system matches names exactly, so this does too, even on a disk that doesn't.
 fn Book.open_file(edit self, path: Str) -> io.File {
+  claim if succeeds {
+    any io.Folder.open(_, name) returned _ { name == system.decode_file_name(path.bytes) }
+  }
+
   name = system.decode_file_name(path.bytes)
   if @actual_spelling(name) is some(actual) and actual != name { fail Absence.spelled(actual) }
 
@@ -88,6 +92,8 @@ pub fn Book.read(edit self, path: Str) -> List<u8> {
 
 // Returns none if `path` is a regular file that can be opened.
 pub fn Book.absence(edit self, path: Str) -> Absence? {
+  claim if result is none { Book.open_file(_, path) returned _ }
+
   _ = @open_file(path) catch absence { return absence }
   none
 }

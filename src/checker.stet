@@ -170,7 +170,12 @@ pub fn check_book(edit book: Book) -> Report {
       continue
     }
 
-    packages.push(check_package(rootfile.path, file, path => book.absence(path)))
+    packages.push(check_package(rootfile.path, file, path => {
+      // Rule 8: the checks are told just what the book says of that very path.
+      claim any Book.absence(_, asked) returned answer { asked == path and answer == result }
+
+      book.absence(path)
+    }))
   }
 
   packages.insert(0, FileReport { path: container.path, findings })
