@@ -13,6 +13,7 @@ None.
 6. The checker changes nothing, and reads nothing outside the book's folder.
 7. No book passes with a DOCTYPE that could change what its container or package says.
 8. An item counts as in the book only if the very file that its href names is there.
+9. Every fault that's counted in the last line is printed, with or without `-q`.
 
 ## Other rules
 - A spine entry passes if its chain reaches a content document, whatever else is wrong with the chain.

@@ -72,7 +72,7 @@ is wrong or the folder can't be opened, and 3 if the report couldn't be written.
 
 ## What's proved, and what's only tested
 The proofs about a package start from its elements and attributes, as the XML reader gave them, and from
-the disk's answer about each file. They end at the recorded errors and the exit code. `check_contents` in
+the disk's answer about each file. They end at the printed findings and the exit code. `check_contents` in
 src/checker.stet states the main ones.
 
 Proved:
@@ -98,6 +98,8 @@ Proved:
   recorded, and 1 otherwise. No error means that every package document that was found in the container,
   and at least one, was read and checked, that it has no cycle, and that each of its spine entries is
   readable.
+- **Every fault is shown.** The text that's written holds the line of each recorded finding, with or without
+  `-q`.
 - **No hangs or crashes.** Every loop in the program comes to an end. That leaves out those that wait for
   the disk, which in this code are all `for` loops over a list or a path's names. Checking a book and
   building the report never panic, short of 2^63 characters or findings. Both suppose that the disk
@@ -108,8 +110,9 @@ Only tested:
   resolving a URL and telling whether it's remote, dropping a media type's case and parameters, comparing
   a name with the folder's listing, and passing that function down to the checks. Twenty names that differ
   in case, escapes, accents or folder are each tried as the only file, and as the only one that's missing.
-- What's printed: that every recorded finding is, the messages' words, including the names in a cycle,
-  and the list of links, including that the document shown for an entry is the first along its chain.
+- What's printed: that the last line's counts match the lines above it, the messages' words, including the
+  names in a cycle, and the list of links, including that the document shown for an entry is the first
+  along its chain.
 - That a sound reference gets no error. Generated books are compared with a plain model.
 - Every other check above. To see that none of their faults hides another, 43 faults are tried alone, in
   every pair, all at once and in random mixes.

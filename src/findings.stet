@@ -64,6 +64,9 @@ pub fn Findings.count(self, severity: Severity) -> Int {
 
 // Returns a line for each finding, from the top of the file to the bottom.
 pub fn Findings.lines(self) -> List<Text> {
+  claim result.size == @all().size
+  claim every finding in @all() { result.has("{finding}") }
+
   @found.sorted_by(finding => (finding.at.line, finding.at.column)).map(finding => "{finding}")
 }
 

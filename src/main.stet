@@ -7,6 +7,7 @@ import cli
 import io
 import ./book { Book }
 import ./checker
+import ./report { Report }
 
 // Checks the package document of an unpacked EPUB 3.3 book.
 data Options {
@@ -25,6 +26,14 @@ fn main() -> u8 {
       result == 0
     } else {
       result == 1
+    }
+  }
+
+  // Rule 9: the report of a book that was checked is written, and all of its text.
+  claim checker.check_book never called or io.write_stdout called
+  claim before io.write_stdout(output) {
+    any checker.check_book returned checked {
+      any Report.text(shown, _) returned text { identical(shown, checked) and text.bytes == output }
     }
   }
 

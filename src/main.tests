@@ -213,6 +213,19 @@ test "a rootfile inside another is reported" with scenarios {
   })
 }
 
+test "--quiet leaves out no fault, however many there are" with scenarios {
+  with_book(() => {
+    entries = List.filled_by(101, at => "<itemref idref='p{at + 1}'/>")
+    write_file(package_path, package_with(spine: entries.join("\n")))
+    expect_errors(
+      List.filled_by(
+        101,
+        at => "EPUB/package.opf:{at + 7}:10: error: idref \"p{at + 1}\" names no manifest item",
+      )
+    )
+  })
+}
+
 test "a book can't forge a line of the report, or steer the terminal" with scenarios {
   with_book(() => {
     write_file(container_path, container_of([rootfile("a%0APassed%1B")]))

@@ -40,19 +40,43 @@ fn FileReport.link_lines(self) -> List<Text> {
   lines
 }
 
+// The lines quote the book, which mustn't be able to forge a line or steer the terminal.
+fn printable(line: Str) -> Text { printf.replace_control_chars(line) + "\n" }
+
+fn FileReport.finding_lines(self) -> List<Text> {
+  claim result.size == @findings.all().size
+  claim every finding in @findings.all() { result.has("{@path}:{finding}") }
+
+  @findings.lines().map(line => "{@path}:{line}")
+}
+
 // The findings come after the links, so that they're what's left on the screen.
 pub fn Report.text(self, shows_links: Bool) -> Text {
   // It would take 2^63 findings to overflow their count.
   claim never panics except [prelude.Slice.sum]
 
+  claim every file in @files {
+    every line in file.finding_lines() { result.contains(printable(line)) }
+  }
+
   var lines = List<Text>()
   if shows_links { lines = @files.flat_map(file => file.link_lines()) }
-  for file in @files {
-    lines.append(file.findings.lines().map(line => "{file.path}:{line}"))
+  for done, file in @files {
+    invariant every earlier in @files[..done] {
+      every line in earlier.finding_lines() { lines.has(line) }
+    }
+
+    lines.append(file.finding_lines())
   }
 
   lines.push(@summary())
+  printed = lines.map(line => printable(line))
+  proof joining_keeps_each(printed)
+  printed.join("")
+}
 
-  // The lines quote the book, which mustn't be able to forge a line or steer the terminal.
-  lines.map(line => printf.replace_control_chars(line) + "\n").join("")
+proof fn joining_keeps_each(parts: [[u8]]) {
+  claim every part in parts { parts.join("").contains(part) }
+
+  if parts.size > 0 { joining_keeps_each(parts[..parts.size - 1]) }
 }

@@ -17,6 +17,14 @@ Path("book/META-INF/container.xml").write_text(
 )
 
 
+def run(expected_errors, *args):
+    done = subprocess.run([os.environ["PROGRAM"], *args], capture_output=True, text=True, timeout=60)
+    assert done.returncode == (1 if expected_errors else 0), (done.returncode, done.stderr)
+    assert done.stdout.count(": error: ") == expected_errors, done.stdout[-500:]
+    assert f"ed: {expected_errors:,} error" in done.stdout.splitlines()[-1], done.stdout[-500:]
+    return done.stdout
+
+
 def check(expected_errors, metadata="", manifest="", spine=""):
     """Checks a package that's all on one line, and returns the report."""
     package = (
@@ -29,11 +37,12 @@ def check(expected_errors, metadata="", manifest="", spine=""):
         f'{manifest}</manifest><spine><itemref idref="nav"/>{spine}</spine></package>'
     )
     Path("book/a.opf").write_text(package)
-    run = subprocess.run([os.environ["PROGRAM"], "book"], capture_output=True, text=True, timeout=60)
-    assert run.returncode == (1 if expected_errors else 0), (run.returncode, run.stderr)
-    assert run.stdout.count(": error: ") == expected_errors, run.stdout[-500:]
-    assert len(run.stdout) < 20 * len(package)
-    return run.stdout
+    report = run(expected_errors, "book")
+    assert len(report) < 20 * len(package)
+
+    # Only the links, which end with a blank line, are left out by -q.
+    assert run(expected_errors, "-q", "book") == report.split("\n\n")[-1]
+    return report
 
 
 def each(piece):
