@@ -25,9 +25,9 @@ def run(expected_errors, *args):
     return done.stdout
 
 
-def check(expected_errors, metadata="", manifest="", spine=""):
+def check(expected_errors, metadata="", manifest="", spine="", prolog=""):
     """Checks a package that's all on one line, and returns the report."""
-    package = (
+    package = prolog + (
         '<package xmlns="http://www.idpf.org/2007/opf" version="3.0" unique-identifier="uid">'
         '<metadata xmlns:dc="http://purl.org/dc/elements/1.1/">'
         '<dc:identifier id="uid">1</dc:identifier><dc:title>T</dc:title>'
@@ -80,3 +80,14 @@ check(COUNT, metadata=f'<{LONG} id="big"/>', manifest=to_big)
 check(0, metadata=f'<a xmlns="{LONG}">' + "<a xmlns:b='c'>" * COUNT + "</a>" * (COUNT + 1))
 attributes = each(lambda n: f' a{n}=""')
 check(COUNT, metadata=f'<{LONG}:meta xmlns:{LONG}="http://www.idpf.org/2007/opf" property="p"{attributes}>v</{LONG}:meta>')
+
+# Many remote images, with no scripted item and with one at the very end.
+images = each(lambda n: f'<item id="i{n}" href="https://a.test/{n}" media-type="image/png"/>')
+check(COUNT, manifest=images)
+script = '<item id="s" href="https://a.test/s" media-type="audio/mp4" properties="scripted"/>'
+assert check(0, manifest=images + script).count(": warning: ") == COUNT
+
+# A long DOCTYPE that passes, one that doesn't, and many short ones.
+check(0, prolog="<!DOCTYPE package [" + "<?note it's ]>?> <!-- ]> -->" * COUNT + "]>")
+check(1, prolog="<!DOCTYPE package [" + each(lambda n: f'<!ENTITY e{n} "&e{n + 1};&e{n + 1};">') + "]>")
+check(COUNT, prolog="<!DOCTYPE package>" * (COUNT + 1))
