@@ -1,7 +1,8 @@
 # Notes
 
 ## Open questions
-None.
+- **Should a remote font of an unofficial type, such as `application/x-font-ttf`, count as a font?** Here
+  only the types listed below do, so with no scripted item it fails the book.
 
 ## Rules that must always hold
 1. A spine entry passes exactly when its item, or one along its fallback chain, is declared as XHTML or

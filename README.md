@@ -110,10 +110,12 @@ Only tested:
   resolving a URL and telling whether it's remote, dropping a media type's case and parameters, comparing
   a name with the folder's listing, and passing that function down to the checks. Twenty names that differ
   in case, escapes, accents or folder are each tried as the only file, and as the only one that's missing.
-- What's printed: that the last line's counts match the lines above it, the messages' words, including the
-  names in a cycle, and the list of links, including that the document shown for an entry is the first
-  along its chain.
-- That a sound reference gets no error. Generated books are compared with a plain model.
+- What's printed: that each finding has a whole line to itself and the last line counts them, the messages'
+  words, including the names in a cycle, and the list of links, including that the document shown for an
+  entry is the first along its chain.
+- The rules on DOCTYPEs. Generated ones are compared with the grammar above.
+- That a sound reference gets no error, and that a scripted item makes a remote image just a warning.
+  Generated books are compared with a plain model.
 - Every other check above. To see that none of their faults hides another, 43 faults are tried alone, in
   every pair, all at once and in random mixes.
 - Speed: a chain of 100,000 links takes about half a second.
