@@ -1,8 +1,7 @@
 # Notes
 
 ## Open questions
-- **Should a remote font of an unofficial type, such as `application/x-font-ttf`, count as a font?** Here
-  only the types listed below do, so with no scripted item it fails the book.
+None.
 
 ## Rules that must always hold
 1. A spine entry passes exactly when its item, or one along its fallback chain, is declared as XHTML or
@@ -15,6 +14,10 @@
 7. No book passes with a DOCTYPE that could change what its container or package says.
 8. An item counts as in the book only if the very file that its href names is there.
 9. Every fault that's counted in the last line is printed, with or without `-q`.
+10. No book passes with a name that's undeclared or unknown where it stands, and a known name is never
+    called unknown.
+11. The errors about prefixes, names, settings and what refines what hide no other fault, and change no
+    resolved link. At one position, they come after all other errors.
 
 ## Other rules
 - A spine entry passes if its chain reaches a content document, whatever else is wrong with the chain.
@@ -36,8 +39,29 @@
 - A remote item that isn't audio, video or a font is an error at its `href`, unless an `<item>` that's
   directly in the same package's manifest has `scripted` among its `properties`, whatever else is wrong
   with that item. Then it's a warning. A font is `font/…`, `application/font-sfnt`, `application/font-woff`
-  or `application/vnd.ms-opentype`.
+  or `application/vnd.ms-opentype`, and no unofficial type, such as `application/x-font-ttf`.
 - The only other warning is for a `<meta name="cover">` that names no item.
+- In the package's `prefix`, a valid id plus a colon declares a prefix if a word of any other form follows.
+  Words that are left over get one error, and the pairs still count. `a11y dcterms marc media onix
+  rendition schema xsd` are always declared, and redeclaring one changes nothing. `xmlns` declares none.
+- A name is a meta's `property`, unless that's empty, or a word in an item's or itemref's `properties`. Its
+  prefix is what precedes its first colon. It gets one error, at its attribute: for an undeclared prefix,
+  or else for being unknown. Only the first applies to a meta's `scheme`, even on EPUB 2's `<meta>`, and
+  to the words in a link's `rel` and `properties`. Case matters.
+- A name is unknown if it holds white space or ends with a colon, or if it has no prefix or the prefix
+  `rendition` and EPUB 3.3 doesn't list it for that element. White space is XML's, so a no-break space
+  isn't. An entry that's out of place still has its names checked.
+- The settings are `rendition:layout`, `orientation`, `spread` and `flow`. A setting's meta gets an error for
+  each of these, in order: having `refines`, even a broken one; repeating an earlier meta in the same
+  metadata, where neither has `refines`; and a trimmed value that the setting doesn't have. A blank value
+  gets only "has no value". A meta's metadata is the nearest `<metadata>` around it, if there is one.
+- An itemref may differ from the book's setting. But a word that gives another value for a setting, or
+  another page side, than an earlier word did conflicts with the first such word. An unknown word gives no
+  value. Errors at one attribute follow its words' order.
+- A `role` has to refine `dc:creator`, `dc:contributor` or `dc:publisher` directly; a `title-type`, `dc:title`;
+  an `identifier-type`, `dc:identifier` or `dc:source`; an `authority` or `term`, `dc:subject`; a `source-of`,
+  `dc:source`; and a `collection-type`, a `belongs-to-collection` meta. A `refines` that names neither an
+  element nor a file in the manifest gets only the error for that.
 - Every rootfile in the container is checked. If none can be found, the checker doesn't guess at one.
 - Paths in the report start at the book's folder. Lines and columns count from 1, in characters.
 - Only a file's first invalid byte and first forbidden character are reported.
