@@ -7,6 +7,7 @@ import ./hrefs
 import ./links { Links }
 import ./manifest { Manifest }
 import ./metadata
+import ./names
 import ./opf { Package }
 import ./refinements
 import ./report { FileReport, Report }
@@ -82,6 +83,9 @@ fn check_contents(
   _ = refinements.follow(package, items, edit links, edit findings)
   roles.check(package, items, edit links, edit findings)
   hrefs.check(package, items, absence_of, edit links, edit findings)
+
+  // Rule 11: what follows has to stay last, as errors at one position are listed in this order.
+  names.check(package, edit findings)
 
   // What each check found is still there after the later ones.
   prove are_items_of(package, items)

@@ -1,0 +1,93 @@
+import ./samples { faults, package_with }
+
+const not_pairs = `1:10: error: prefix has to be pairs such as "ex: https://example.org/"`
+
+// The package's `prefix` is at 1:10.
+fn faults_with(prefix: Str, metadata: Str = "") -> List<Text> {
+  faults(package_with(metadata).replace("<package ", "<package prefix='{prefix}' "))
+}
+
+test "the reserved prefixes are declared, whether or not they're declared again" {
+  prefix = each("a11y", "dcterms", "marc", "media", "onix", "rendition", "schema", "xsd")
+  link = "<link rel='{prefix}:x' href='r.xml'/>"
+  expect faults(package_with(metadata: link)) == []
+  expect faults_with("{prefix}: urn:other", link) == []
+  expect faults_with("{prefix}:", link) == [not_pairs]
+}
+
+test "an empty prefix has no word left over" { expect faults_with(each("", " ")) == [] }
+
+test "only the package's prefix declares one" {
+  collection = "<collection prefix='dc: urn:a'>\n<meta property='dc:x'>v</meta></collection>"
+  expect faults(package_with().replace("</spine>", "</spine>{collection}"))
+    == [`9:7: error: "dc:x" has an undeclared prefix`]
+}
+
+// The words that a `prefix` is drawn from. Only the first three are a valid id plus a colon.
+table Word   | text: Str         | declares: Str {
+  a          | "a:"              | "a"
+  capital    | "A:"              | "A"
+  accented   | "é-1:"            | "é-1"
+  url        | "https://a.test/" | ""
+  bare       | "a"               | ""
+  joined     | "a:urn:a"         | ""
+  two_colons | "urn:a:"          | ""
+  digit      | "1:"              | ""
+  colon      | ":"               | ""
+}
+
+test "the pairs count, and any words that are left over get one error" (words: List<Word>) {
+  var declared = List<Text>(), is_left_over = false, at = 0
+  while at < words.size {
+    if words[at].declares != "" and words.get(at + 1) is some(next) and next.declares == "" {
+      declared.push(words[at].declares)
+      at += 2
+    } else {
+      is_left_over = true
+      at += 1
+    }
+  }
+
+  used: List<Text> = ["a", "A", "é-1", "urn", "1", ""]
+  var expected: List<Text> = if is_left_over { [not_pairs] } else { [] }
+  for prefix in used {
+    if not declared.has(prefix) {
+      expected.push("3:7: error: \"{prefix}:x\" has an undeclared prefix")
+    }
+  }
+
+  link = "<link rel='{used.map(prefix => "{prefix}:x").join(" ")}' href='r.xml'/>"
+  expect faults_with(words.map(word => "{word.text}").join(each(" ", "&#10;&#9;")), link)
+    == expected
+}
+
+test "a book with half-written pairs, and a prefix that only xmlns declares" {
+  source = """
+    <package xmlns="http://www.idpf.org/2007/opf" version="3.0" unique-identifier="uid" xmlns:ibooks="https://example.org/i" prefix="se:https://example.org/se cc: ex: https://example.org/ex last:">
+    <metadata xmlns:dc="http://purl.org/dc/elements/1.1/">
+    <dc:identifier id="uid">1</dc:identifier>
+    <dc:title id="t">T</dc:title>
+    <dc:language>en</dc:language>
+    <meta property="dcterms:modified">2024-01-01T00:00:00Z</meta>
+    <meta property="ibooks:version">1</meta>
+    <meta property="se:subject">Sea</meta>
+    <meta property="ex:mood" scheme="ONIX:codelist5">calm</meta>
+    <link rel="anything cc:license" href="https://example.org/l" properties="last:word"/>
+    </metadata>
+    <manifest>
+    <item id="nav" href="nav.xhtml" media-type="application/xhtml+xml" properties="nav"/>
+    </manifest>
+    <spine>
+    <itemref idref="nav"/>
+    </spine>
+    </package>
+    """
+  expect faults(source) == [
+    `1:122: error: prefix has to be pairs such as "ex: https://example.org/"`,
+    `7:7: error: "ibooks:version" has an undeclared prefix`,
+    `8:7: error: "se:subject" has an undeclared prefix`,
+    `9:26: error: "ONIX:codelist5" has an undeclared prefix`,
+    `10:7: error: "cc:license" has an undeclared prefix`,
+    `10:62: error: "last:word" has an undeclared prefix`,
+  ]
+}
