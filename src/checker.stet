@@ -12,6 +12,7 @@ import ./opf { Package }
 import ./refinements
 import ./report { FileReport, Report }
 import ./roles
+import ./settings
 import ./spine
 
 // The items are those that the package lists, and they're in the book if the disk said so.
@@ -86,6 +87,7 @@ fn check_contents(
 
   // Rule 11: what follows has to stay last, as errors at one position are listed in this order.
   names.check(package, edit findings)
+  settings.check(package, edit findings)
 
   // What each check found is still there after the later ones.
   prove are_items_of(package, items)

@@ -1,0 +1,60 @@
+// The settings for fixed layout and the like, which a meta gives for the whole book.
+import ./findings { Findings, Position }
+import ./opf { Package }
+import ./xml { Element }
+
+pub table Setting | property: Str           | values: List<Text> {
+  layout          | "rendition:layout"      | ["reflowable", "pre-paginated"]
+  orientation     | "rendition:orientation" | ["auto", "landscape", "portrait"]
+  spread          | "rendition:spread"      | ["auto", "both", "landscape", "none", "portrait"]
+  flow            | "rendition:flow"        | ["auto", "paginated", "scrolled-continuous", "scrolled-doc"]
+}
+
+fn setting_of(element: Element) -> Setting? {
+  if not element.is_named(opf.namespace, "meta") { return none }
+  property = try element.attribute("property")
+  Setting.all.first_where(setting => setting.property == property.value)
+}
+
+// Returns, for each element, the nearest <metadata> around it.
+fn metadata_around(package: Package) -> List<Size?> {
+  elements = package.document.elements
+  var around = List<Size?>.filled(elements.size, none)
+  for index, element in elements {
+    nearest: Size? = if element.is_named(opf.namespace, "metadata") { index } else { around[index] }
+    for child in element.children { around[child] = nearest }
+  }
+
+  around
+}
+
+fn check_value(meta: Element, setting: Setting, edit findings: Findings) {
+  value = meta.text.trim()
+
+  // A blank one is reported as having no value.
+  if not meta.text.is_blank() and not setting.values.has(value) {
+    findings.error(
+      meta.at,
+      "{setting.property} is \"{value}\", but has to be {setting.values.join(" or ")}",
+    )
+  }
+}
+
+pub fn check(package: Package, edit findings: Findings) {
+  around = metadata_around(package)
+  var firsts = Map<(Size, Setting), Position>()
+  for index, element in package.document.elements {
+    setting = setting_of(element) else continue
+    if element.attributes.has("refines") {
+      findings.error(element.at, "{setting.property} can't refine anything")
+    } else if around[index] is some(metadata) {
+      if firsts.get((metadata, setting)) is some(first) {
+        findings.error(element.at, "{setting.property} is already given at {first}")
+      } else {
+        firsts[(metadata, setting)] = element.at
+      }
+    }
+
+    check_value(element, setting, edit findings)
+  }
+}
