@@ -41,7 +41,7 @@ fn ModelBook.source(self) -> Text {
       if entry.is_link {
         "<link {refines} id='m{id}' rel='record' href='record.xml'/>"
       } else {
-        "<meta {refines} id='m{id}' property='p'>v</meta>"
+        "<meta {refines} id='m{id}' property='file-as'>v</meta>"
       }
     )
 

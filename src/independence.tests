@@ -24,11 +24,11 @@ const catalog = """
     12: error: XML forbids the character U+0001
   <dc:type id='a'>t</dc:type><dc:type id='[b|a]'>t</dc:type>
     37: error: id "a" is already used at LINE:1
-  <meta refines='#[uid|x]' property='p'>v</meta>
+  <meta refines='#[uid|x]' property='file-as'>v</meta>
     7: error: refines "#x" names no element
-  <meta refines='[|/]nav' property='p'>v</meta>
+  <meta refines='[|/]nav' property='file-as'>v</meta>
     7: error: refines "/nav" begins with /, but has to be relative
-  <meta refines='#[uid|m]' id='m' property='p'>v</meta>
+  <meta refines='#[uid|m]' id='m' property='file-as'>v</meta>
     1: error: refinement cycle: m (LINE:1) -> m
   <link refines='[nav|x]' href='r.xml'/>
     7: error: refines "x" names no file in the manifest

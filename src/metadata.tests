@@ -24,7 +24,7 @@ test "an entry needs a value, and a meta a property, unless it's EPUB 2's" {
   expect faults(package_with(metadata: """
     <dc:creator> </dc:creator>
     <meta refine="#title">main</meta>
-    <meta property="p"/>
+    <meta property="file-as"/>
     <meta name="generator" content="x"/>
     """))
     == [
@@ -60,7 +60,7 @@ test "the book has one date, though its parts can have their own" {
 test "a misspelled refines is reported in a collection, and on a link" {
   collection = """
     <collection role='index'><metadata>
-    <meta refine='#nobody' property='p'>v</meta></metadata></collection></package>
+    <meta refine='#nobody' property='file-as'>v</meta></metadata></collection></package>
     """
   source = package_with(metadata: "<link refine='#nobody' rel='record' href='r.xml'/>")
   expect faults(source.replace("</package>", collection)) == [
@@ -88,7 +88,7 @@ fn messages_about(entry: Str, home: Home) -> List<Text> {
 
 test "each attribute of a meta or a link is accepted, and noticed if it's misspelled" {
   (tag, names, end) = each(
-    ("<meta property='p'", "refines id scheme dir", ">v</meta>"),
+    ("<meta property='file-as'", "refines id scheme dir", ">v</meta>"),
     ("<link href='r.xml'", "refines id rel properties media-type hreflang", "/>"),
   )
   home = each(Home.all)
@@ -103,7 +103,7 @@ test "each attribute of a meta or a link is accepted, and noticed if it's misspe
 test "an entry needs its value and property wherever it is" {
   (entry, message) = each(
     ("<dc:creator/>", "error: <dc:creator> has no value"),
-    ("<meta property='p'/>", "error: <meta> has no value"),
+    ("<meta property='file-as'/>", "error: <meta> has no value"),
     ("<meta>v</meta>", "error: <meta> needs a value for property"),
   )
   expect messages_about(entry, each(Home.all)) == [message]

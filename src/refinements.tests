@@ -2,7 +2,7 @@ import ./samples { checked, faults, package_with }
 
 // Its `refines` is at column 7.
 fn meta(id: Str, refines: Str) -> Text {
-  "<meta refines='{refines}' id='{id}' property='p'>{id}</meta>"
+  "<meta refines='{refines}' id='{id}' property='file-as'>{id}</meta>"
 }
 
 test "a refinement is shown with the element or file that it refines" {
@@ -20,8 +20,8 @@ test "a refinement is shown with the element or file that it refines" {
     `alternate-script "auteur" -> #role (role "aut")`,
     `role "aut" -> #ann (dc:creator "Ann Lee")`,
     `link "https://example.org/r" -> #nav (item "nav.xhtml")`,
-    `p "a" -> ./nav.xhtml#toc (EPUB/nav.xhtml)`,
-    "p \"b\" -> #long (dc:description \"{"é".repeat(60)}…\")",
+    `file-as "a" -> ./nav.xhtml#toc (EPUB/nav.xhtml)`,
+    "file-as \"b\" -> #long (dc:description \"{"é".repeat(60)}…\")",
   ]
 }
 
@@ -41,7 +41,7 @@ test "a broken refinement is located" {
     `6:7: error: refines "" is empty`,
     "7:13: error: only a <meta> or a <link> can refine something",
   ]
-  expect checked(source).links.of_kind(:refinement)[0] == `p "a" -> #nobody (not found)`
+  expect checked(source).links.of_kind(:refinement)[0] == `file-as "a" -> #nobody (not found)`
 }
 
 test "a cycle is found however its references are spelled" {

@@ -1,8 +1,10 @@
 import ./samples { checked, faults, item, package_with }
 
 test "one XHTML item is the navigation document" {
-  expect faults(package_with().replace(`properties="nav"`, `properties="navigation"`))
-    == ["4:12: error: no item has the property nav, which marks the navigation document"]
+  expect faults(package_with().replace(`properties="nav"`, `properties="navigation"`)) == [
+    "4:12: error: no item has the property nav, which marks the navigation document",
+    `4:89: error: "navigation" isn't a property of <item>`,
+  ]
   expect faults(
     package_with(
       manifest: "<item id='a' href='a' media-type='image/svg+xml' properties='scripted nav'/>"

@@ -1,4 +1,5 @@
-// The settings for fixed layout and the like, which a meta gives for the whole book.
+// The settings for fixed layout and the like, which a meta gives for the whole book, and an itemref
+// for one entry.
 import ./findings { Findings, Position }
 import ./opf { Package }
 import ./xml { Element }
@@ -8,6 +9,32 @@ pub table Setting | property: Str           | values: List<Text> {
   orientation     | "rendition:orientation" | ["auto", "landscape", "portrait"]
   spread          | "rendition:spread"      | ["auto", "both", "landscape", "none", "portrait"]
   flow            | "rendition:flow"        | ["auto", "paginated", "scrolled-continuous", "scrolled-doc"]
+}
+
+// What a word in an itemref's `properties` can give a value for.
+pub type Topic = setting(Setting) | page_side
+
+pub data Choice { topic: Topic, value: Text }
+
+table side_of(word: Str) -> Str? {
+  "page-spread-left" or "rendition:page-spread-left" => "left"
+  "page-spread-right" or "rendition:page-spread-right" => "right"
+  "rendition:page-spread-center" => "center"
+  else                           => none
+}
+
+// Reads a page side, or a setting that's joined to one of its values, as in rendition:spread-none.
+pub fn choice_of(word: Str) -> Choice? {
+  if side_of(word) is some(side) { return Choice { topic: :page_side, value: side } }
+  for setting in Setting.all {
+    if word.strip_prefix(setting.property) is some(rest)
+        and rest.strip_prefix("-") is some(value)
+        and setting.values.has(value) {
+      return Choice { topic: :setting(setting), value }
+    }
+  }
+
+  none
 }
 
 fn setting_of(element: Element) -> Setting? {

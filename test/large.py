@@ -54,7 +54,7 @@ def item(name, fallback):
 
 
 def meta(name, refined):
-    return f'<meta id="{name}" refines="#{refined}" property="p">v</meta>'
+    return f'<meta id="{name}" refines="#{refined}" property="file-as">v</meta>'
 
 
 # Every spine entry is on one long chain, which ends well, and then in a cycle.
@@ -79,7 +79,7 @@ check(COUNT, metadata=f'<{LONG} id="big"/>', manifest=to_big)
 # Deep nesting, and a tag with a huge name and many attributes.
 check(0, metadata=f'<a xmlns="{LONG}">' + "<a xmlns:b='c'>" * COUNT + "</a>" * (COUNT + 1))
 attributes = each(lambda n: f' a{n}=""')
-check(COUNT, metadata=f'<{LONG}:meta xmlns:{LONG}="http://www.idpf.org/2007/opf" property="p"{attributes}>v</{LONG}:meta>')
+check(COUNT, metadata=f'<{LONG}:meta xmlns:{LONG}="http://www.idpf.org/2007/opf" property="file-as"{attributes}>v</{LONG}:meta>')
 
 # Many remote images, with no scripted item and with one at the very end.
 images = each(lambda n: f'<item id="i{n}" href="https://a.test/{n}" media-type="image/png"/>')
