@@ -2,7 +2,7 @@
 import ./findings { Findings, Position }
 import ./opf { Package }
 import ./prefixes
-import ./settings { Setting }
+import ./settings { Choices, Setting }
 import ./xml { Element }
 
 // The elements that have a list of names. The other attributes' names only need their prefixes.
@@ -58,7 +58,11 @@ fn check_properties(
   edit findings: Findings,
 ) {
   given = element.attribute("properties") else return
-  for word in given.value.words() { check_name(holder, word, given.at, declared, edit findings) }
+  var choices = Choices()
+  for word in given.value.words() {
+    check_name(holder, word, given.at, declared, edit findings)
+    if holder == :itemref { choices.add(word, given.at, edit findings) }
+  }
 }
 
 fn check_meta(meta: Element, declared: Set<Text>, edit findings: Findings) {

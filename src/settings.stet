@@ -12,9 +12,9 @@ pub table Setting | property: Str           | values: List<Text> {
 }
 
 // What a word in an itemref's `properties` can give a value for.
-pub type Topic = setting(Setting) | page_side
+type Topic = setting(Setting) | page_side
 
-pub data Choice { topic: Topic, value: Text }
+pub type Choice { topic: Topic, value: Text }
 
 table side_of(word: Str) -> Str? {
   "page-spread-left" or "rendition:page-spread-left" => "left"
@@ -35,6 +35,24 @@ pub fn choice_of(word: Str) -> Choice? {
   }
 
   none
+}
+
+// The words of one itemref that have made a choice. Each is kept once, so there are few.
+pub type Choices { by_word: Map<Text, Choice> = Map() }
+
+pub fn Choices.new() -> Choices { Choices {} }
+
+// Adds the itemref's next word, and reports the first earlier one that it conflicts with.
+pub fn Choices.add(edit self, word: Str, at: Position, edit findings: Findings) {
+  choice = choice_of(word) else return
+  for earlier, made in @by_word {
+    if made.topic == choice.topic and made.value != choice.value {
+      findings.error(at, "\"{word}\" conflicts with \"{earlier}\"")
+      break
+    }
+  }
+
+  @by_word[word] = choice
 }
 
 fn setting_of(element: Element) -> Setting? {

@@ -1,4 +1,4 @@
-import ./samples { faults, package_with }
+import ./samples { faults, item, package_with }
 
 fn meta(setting: Str, value: Str, refines: Str = "") -> Text {
   "<meta {refines} property='rendition:{setting}'>{value}</meta>"
@@ -98,5 +98,100 @@ test "a book whose settings refine, repeat and have wrong values" {
     `10:1: error: rendition:orientation is "Landscape", but has to be auto or landscape or portrait`,
     `11:1: error: <meta> has no value`,
     `22:1: error: rendition:spread is "two", but has to be auto or both or landscape or none or portrait`,
+  ]
+}
+
+// The words that an itemref is drawn from. One that gives no value has no topic.
+table Word    | text: Str                            | topic: Str    | value: Str      | error: Str {
+  left        | "page-spread-left"                   | "side"        | "left"          | ""
+  also_left   | "rendition:page-spread-left"         | "side"        | "left"          | ""
+  right       | "page-spread-right"                  | "side"        | "right"         | ""
+  also_right  | "rendition:page-spread-right"        | "side"        | "right"         | ""
+  center      | "rendition:page-spread-center"       | "side"        | "center"        | ""
+  reflowable  | "rendition:layout-reflowable"        | "layout"      | "reflowable"    | ""
+  paged       | "rendition:layout-pre-paginated"     | "layout"      | "pre-paginated" | ""
+  upright     | "rendition:orientation-portrait"     | "orientation" | "portrait"      | ""
+  any_way     | "rendition:orientation-auto"         | "orientation" | "auto"          | ""
+  any_spread  | "rendition:spread-auto"              | "spread"      | "auto"          | ""
+  no_spread   | "rendition:spread-none"              | "spread"      | "none"          | ""
+  scrolled    | "rendition:flow-scrolled-doc"        | "flow"        | "doc"           | ""
+  continuous  | "rendition:flow-scrolled-continuous" | "flow"        | "continuous"    | ""
+  aligned     | "rendition:align-x-center"           | ""            | ""              | ""
+  foreign     | "schema:page-spread-right"           | ""            | ""              | ""
+  fixed       | "rendition:layout-fixed"             | ""            | ""              | "isn't a property of <itemref>"
+  bare_center | "page-spread-center"                 | ""            | ""              | "isn't a property of <itemref>"
+  undeclared  | "a:page-spread-right"                | ""            | ""              | "has an undeclared prefix"
+}
+
+fn expect_the_models_errors(words: [Word]) {
+  var expected = List<Text>()
+  for at, word in words {
+    if word.error != "" { expected.push("7:10: error: \"{word.text}\" {word.error}") }
+    if words[..at].first_where(each => each.topic == word.topic and each.value != word.value)
+        is some(earlier) {
+      expected.push("7:10: error: \"{word.text}\" conflicts with \"{earlier.text}\"")
+    }
+  }
+
+  // Neither the book's settings nor another itemref's words count.
+  source = package_with(
+    metadata: meta("layout", "reflowable") + meta("spread", "both"),
+    manifest: item("a", "image/svg+xml"),
+    spine: "<itemref properties='{words.map(word => "{word.text}").join(" ")}' idref='a'/>",
+  )
+  expect faults(source.replace(`idref="nav"`, `idref="nav" properties="page-spread-left"`))
+    == expected
+}
+
+test "a word conflicts with the first earlier one that gave another value" (words: List<Word>) {
+  expect_the_models_errors(words)
+}
+
+test "any two words conflict just if they differ on one topic" {
+  for first in Word.all {
+    for second in Word.all { expect_the_models_errors([first, second]) }
+  }
+}
+
+test "a word that's repeated keeps its first place" {
+  expect_the_models_errors([:left, :right, :left, :center, :center, :also_left])
+}
+
+test "an item's words don't conflict" {
+  source = package_with(
+    manifest: "<item properties='page-spread-left page-spread-right' id='a' href='a' media-type='a/b'/>"
+  )
+  expect faults(source) == [
+    `5:7: error: "page-spread-left" isn't a property of <item>`,
+    `5:7: error: "page-spread-right" isn't a property of <item>`,
+  ]
+}
+
+test "a book whose itemrefs conflict with themselves" {
+  source = """
+    <package xmlns="http://www.idpf.org/2007/opf" version="3.0" unique-identifier="uid">
+    <metadata xmlns:dc="http://purl.org/dc/elements/1.1/">
+    <dc:identifier id="uid">1</dc:identifier>
+    <dc:title id="t">T</dc:title>
+    <dc:language>en</dc:language>
+    <meta property="dcterms:modified">2024-01-01T00:00:00Z</meta>
+    </metadata>
+    <manifest>
+    <item id="nav" href="nav.xhtml" media-type="application/xhtml+xml" properties="nav"/>
+    <item id="a" href="a.xhtml" media-type="application/xhtml+xml"/>
+    </manifest>
+    <spine>
+    <itemref idref="nav"/>
+    <itemref idref="a" properties="page-spread-left rendition:spread-none rendition:page-spread-center wide rendition:page-spread-left rendition:spread-none"/>
+    <itemref idref="gone" properties="rendition:layout-reflowable rendition:orientation-portrait rendition:layout-pre-paginated"/>
+    </spine>
+    </package>
+    """
+  expect faults(source) == [
+    `14:20: error: "rendition:page-spread-center" conflicts with "page-spread-left"`,
+    `14:20: error: "wide" isn't a property of <itemref>`,
+    `14:20: error: "rendition:page-spread-left" conflicts with "rendition:page-spread-center"`,
+    `15:10: error: idref "gone" names no manifest item`,
+    `15:23: error: "rendition:layout-pre-paginated" conflicts with "rendition:layout-reflowable"`,
   ]
 }
