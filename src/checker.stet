@@ -14,6 +14,7 @@ import ./report { FileReport, Report }
 import ./roles
 import ./settings
 import ./spine
+import ./subjects
 
 // The items are those that the package lists, and they're in the book if the disk said so.
 spec fn are_items_of(package: Package, items: Manifest) -> Bool {
@@ -88,6 +89,7 @@ fn check_contents(
   // Rule 11: what follows has to stay last, as errors at one position are listed in this order.
   names.check(package, edit findings)
   settings.check(package, edit findings)
+  subjects.check(package, items, edit findings)
 
   // What each check found is still there after the later ones.
   prove are_items_of(package, items)

@@ -6,7 +6,7 @@ import ./links { Links }
 import ./opf { Package }
 import ./xml { Element }
 
-const dublin_core = "http://purl.org/dc/elements/1.1/"
+pub const dublin_core = "http://purl.org/dc/elements/1.1/"
 
 // EPUB takes just this one of the forms of a timestamp: 2024-02-29T12:00:00Z.
 fn is_utc_timestamp(text: Str) -> Bool {
@@ -16,6 +16,11 @@ fn is_utc_timestamp(text: Str) -> Bool {
 // EPUB 2's <meta name="…" content="…"/> is still allowed.
 fn is_legacy_meta(element: Element) -> Bool {
   element.attributes.has("name") and not element.attributes.has("property")
+}
+
+// Returns none unless the element is a <meta> that has a property.
+pub fn property_of(element: Element) -> Text? {
+  if element.is_named(opf.namespace, "meta") { element.attribute("property")?.value } else { none }
 }
 
 fn check_entry(element: Element, edit findings: Findings) {

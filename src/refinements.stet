@@ -50,7 +50,7 @@ pub spec fn cycles_are_rejected(package: Package, chains: Chains, findings: Find
 }
 
 // An entry refines an element of the package document, or else a file that the manifest lists.
-type Subject = element(Size) | resource(Place)
+pub type Subject = element(Size) | resource(Place)
 
 fn find_subject(
   package: Package,
@@ -82,6 +82,12 @@ fn find_subject(
 
   findings.error(refines.at, message)
   none
+}
+
+// Returns none if `refines` leads nowhere, which is for `follow` to report.
+pub fn subject_of(package: Package, manifest: Manifest, refines: Attribute) -> Subject? {
+  var unreported = Findings()
+  find_subject(package, manifest, refines, edit unreported)
 }
 
 // Gives `role "aut"` for a <meta>, and `dc:creator "Ann"` or `item "one.xhtml"` for other elements.

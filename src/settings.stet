@@ -1,6 +1,7 @@
 // The settings for fixed layout and the like, which a meta gives for the whole book, and an itemref
 // for one entry.
 import ./findings { Findings, Position }
+import ./metadata { property_of }
 import ./opf { Package }
 import ./xml { Element }
 
@@ -56,9 +57,8 @@ pub fn Choices.add(edit self, word: Str, at: Position, edit findings: Findings) 
 }
 
 fn setting_of(element: Element) -> Setting? {
-  if not element.is_named(opf.namespace, "meta") { return none }
-  property = try element.attribute("property")
-  Setting.all.first_where(setting => setting.property == property.value)
+  property = try property_of(element)
+  Setting.all.first_where(setting => setting.property == property)
 }
 
 // Returns, for each element, the nearest <metadata> around it.
