@@ -10,6 +10,8 @@ const catalog = """
     1: error: the XML declaration has to say version="1.0"
   <package version='[3.0|2.0]' xmlns='http://www.idpf.org/2007/opf'
     10: error: version is "2.0", but EPUB 3.3 needs "3.0"
+  prefix='ex: urn:ex[| more:]'
+    1: error: prefix has to be pairs such as "ex: https://example.org/"
   unique-identifier='[uid|x]' xmlns:dc='http://purl.org/dc/elements/1.1/'>
     1: error: unique-identifier "x" names no <dc:identifier> in the metadata
   <metadata><dc:identifier id='uid'>1</dc:identifier>[<dc:language>en</dc:language>|]
@@ -40,6 +42,20 @@ const catalog = """
     7: error: the file EPUB/gone.xml doesn't exist
   <link href='#[uid|x]'/>
     7: error: href "#x" names no element
+  <meta property='[ex|xe]:a'>v</meta>
+    7: error: "xe:a" has an undeclared prefix
+  <meta property='file[-|_]as'>v</meta>
+    7: error: "file_as" isn't a property of <meta>
+  <link rel='[ex|xe]:a' href='r.xml'/>
+    7: error: "xe:a" has an undeclared prefix
+  <meta [|refines='#uid' ]property='rendition:flow'>auto</meta>
+    1: error: rendition:flow can't refine anything
+  <meta property='rendition:spread'>none</meta>[|<meta property='rendition:spread'>none</meta>]
+    46: error: rendition:spread is already given at LINE:1
+  <meta property='rendition:layout'>[reflowable|fixed]</meta>
+    1: error: rendition:layout is "fixed", but has to be reflowable or pre-paginated
+  <meta refines='#uid' property='[identifier|title]-type'>v</meta>
+    1: error: title-type has to refine dc:title
   <meta content='[cover|x]' name='cover'/></metadata>
     7: warning: cover "x" names no manifest item
   <manifest><item id='nav' href='nav' media-type='application/xhtml+xml'[ properties='nav'|]/>
@@ -61,7 +77,7 @@ const catalog = """
   <item media-overlay='[smil|x]' id='i' href='i' media-type='application/xhtml+xml'/>
     7: error: media-overlay "x" names no manifest item
   <item id='smil' href='[smil|nav]' media-type='application/smil+xml'/>
-    1: error: EPUB/nav is already listed at 19:11
+    1: error: EPUB/nav is already listed at 27:11
   <item [xml:|]lang='en' id='ncx' href='ncx' media-type='application/x-dtbncx+xml'/>
     7: error: <item> has no attribute called lang
   <item href='j[|#top]' id='j' media-type='image/svg+xml'/>
@@ -70,6 +86,8 @@ const catalog = """
     7: error: href "k k" has a space, which a URL has to write as %20
   <item id='o' href='o' media-type='image/svg+xml'>[|<item/>]</item>
     50: error: <item> has to be directly inside the package's <manifest>
+  <item properties='[svg|SVG]' id='p' href='p' media-type='image/svg+xml'/>
+    7: error: "SVG" isn't a property of <item>
   <item href='[|https://example.org/]n' id='n' media-type='image/png' fallback='nav'/></manifest>
     7: error: https://example.org/n is remote, which is only for audio, video, fonts and what scripts fetch, and no item is marked scripted
   <spine toc='[ncx|x]'><itemref idref='nav'/>
@@ -82,6 +100,8 @@ const catalog = """
     1: error: <itemref> needs a value for idref
   <itemref idref='o'>[|<itemref idref='x'/>]</itemref>
     20: error: <itemref> has to be directly inside the package's <spine>
+  <itemref properties='page-spread-left page-spread-[left|right]' idref='p'/>
+    10: error: "page-spread-right" conflicts with "page-spread-left"
   <itemref linear='[no|x]' idref='n'/></spine>
     10: error: linear is "x", but has to be yes or no
   <guide><reference[ href='nav'|]/>
@@ -158,4 +178,26 @@ test "a section that's missing hides no fault in the others" {
   expect found.has("3:7: error: the file EPUB/gone doesn't exist")
   expect found.has("5:1: error: fallback cycle: a (5:1) -> a") == (section != "manifest")
   expect found.has(`7:10: error: idref "x" names no manifest item`) == (section != "spine")
+}
+
+test "at one position, the errors about names, settings and subjects come last" {
+  guide = """
+    <guide>
+    <meta id='a' refines='#a' property='title-type'/>
+    <meta id='b' refines='#b' property='rendition:flow'/>
+    <meta id='c'property='x'>v</meta></guide>
+    """
+  expect faults(package_with().replace("</spine>", "</spine>{guide}")) == [
+    "9:1: error: <meta> has no value",
+    "9:1: error: refinement cycle: a (9:1) -> a",
+    "9:1: error: <meta> doesn't belong in <guide>",
+    "9:1: error: title-type has to refine dc:title",
+    "10:1: error: <meta> has no value",
+    "10:1: error: refinement cycle: b (10:1) -> b",
+    "10:1: error: <meta> doesn't belong in <guide>",
+    "10:1: error: rendition:flow can't refine anything",
+    "11:1: error: <meta> doesn't belong in <guide>",
+    "11:13: error: a space is missing before the attribute property",
+    `11:13: error: "x" isn't a property of <meta>`,
+  ]
 }

@@ -271,6 +271,104 @@ test "a malformed or second DOCTYPE is an error, and hides no other" with scenar
   })
 }
 
+// Writes a package at EPUB/p.opf, with these files beside it.
+fn write_book(package: Str, files: [Text]) {
+  write_file(container_path, container_of([rootfile("EPUB/p.opf")]))
+  write_file("book/EPUB/p.opf", package)
+  for file in files { write_file("book/EPUB/{file}", "x") }
+}
+
+test "a fixed-layout book with its own prefixes passes" with scenarios {
+  with_book(() => {
+    package = """
+      <package xmlns="http://www.idpf.org/2007/opf" version="3.0" unique-identifier="uid" prefix="ibooks: http://vocabulary.itunes.apple.com/rdf/ibooks/vocabulary-extensions-1.0/
+        cc:  urn:cc: rendition: http://www.idpf.org/vocab/rendition/#">
+      <metadata xmlns:dc="http://purl.org/dc/elements/1.1/">
+      <dc:identifier id="uid">1</dc:identifier>
+      <dc:title id="t">T</dc:title>
+      <dc:language>en</dc:language>
+      <meta property="dcterms:modified">2024-01-01T00:00:00Z</meta>
+      <d:creator xmlns:d="http://purl.org/dc/elements/1.1/" id="ann">Ann Lee</d:creator>
+      <meta refines="p.opf#ann" property="role" scheme="marc:relators">aut</meta>
+      <meta refines="#t" property="title-type">main</meta>
+      <meta id="set" property="belongs-to-collection">Tides</meta>
+      <meta refines="#set" property="collection-type">series</meta>
+      <meta property="ibooks:version">1.0</meta>
+      <meta property="schema:accessMode">visual</meta>
+      <meta property="rendition:layout"> pre-paginated </meta>
+      <meta property="rendition:spread">landscape</meta>
+      <meta name="calibre:series" content="Tides"/>
+      <link rel="cc:license" href="https://example.org/license"/>
+      </metadata>
+      <manifest>
+      <item id="nav" href="nav.xhtml" media-type="application/xhtml+xml" properties="nav"/>
+      <item id="a" href="a.xhtml" media-type="application/xhtml+xml" properties="svg ibooks:anything"/>
+      <item id="b" href="b.xhtml" media-type="application/xhtml+xml"/>
+      </manifest>
+      <spine>
+      <itemref idref="nav"/>
+      <itemref idref="a" properties="page-spread-left rendition:page-spread-left rendition:spread-none"/>
+      <itemref idref="b" properties="rendition:layout-reflowable rendition:flow-scrolled-doc rendition:align-x-center"/>
+      </spine>
+      </package>
+      """
+    write_book(package, ["a.xhtml", "b.xhtml"])
+    expect run_command("-q book") == CommandResult { stdout: "Passed: 0 errors, 0 warnings\n" }
+  })
+}
+
+test "wrong names change no link, and hide no cycle" with scenarios {
+  with_book(() => {
+    package = """
+      <package xmlns="http://www.idpf.org/2007/opf" version="3.0" unique-identifier="uid">
+      <metadata xmlns:dc="http://purl.org/dc/elements/1.1/">
+      <dc:identifier id="uid">1</dc:identifier>
+      <dc:title id="t">T</dc:title>
+      <dc:language>en</dc:language>
+      <meta property="dcterms:modified">2024-01-01T00:00:00Z</meta>
+      <meta id="x" refines="#y" property="fileas">X</meta>
+      <meta id="y" refines="#x" property="authority">Y</meta>
+      </metadata>
+      <manifest>
+      <item id="nav" href="nav.xhtml" media-type="application/xhtml+xml" properties="nav"/>
+      <item id="a" href="a.csv" media-type="text/csv" fallback="b" properties="table"/>
+      <item id="b" href="b.xhtml" media-type="application/xhtml+xml" properties="Scripted"/>
+      </manifest>
+      <spine>
+      <itemref idref="nav"/>
+      <itemref idref="a" properties="left"/>
+      </spine>
+      </package>
+      """
+    report = """
+      Reading order in EPUB/p.opf
+        1. nav -> EPUB/nav.xhtml
+        2. a -> EPUB/b.xhtml (by fallback)
+
+      Fallbacks in EPUB/p.opf
+        a (text/csv, EPUB/a.csv) -> b (application/xhtml+xml, EPUB/b.xhtml)
+
+      Refinements in EPUB/p.opf
+        fileas "X" -> #y (authority "Y")
+        authority "Y" -> #x (fileas "X")
+
+      Other links in EPUB/p.opf
+        unique-identifier -> uid (1)
+        nav -> nav (application/xhtml+xml, EPUB/nav.xhtml)
+
+      EPUB/p.opf:7:1: error: refinement cycle: x (7:1) -> y (8:1) -> x
+      EPUB/p.opf:7:27: error: "fileas" isn't a property of <meta>
+      EPUB/p.opf:8:1: error: authority has to refine dc:subject
+      EPUB/p.opf:12:62: error: "table" isn't a property of <item>
+      EPUB/p.opf:13:64: error: "Scripted" isn't a property of <item>
+      EPUB/p.opf:17:20: error: "left" isn't a property of <itemref>
+      Failed: 6 errors, 0 warnings
+      """
+    write_book(package, ["a.csv", "b.xhtml"])
+    expect run_command("book") == CommandResult { exit_code: 1, stdout: "{report}\n" }
+  })
+}
+
 test "what isn't a folder can't be checked" with scenarios {
   with_book(() => {
     write_file("book.epub", "PK")

@@ -17,27 +17,31 @@ table subjects_of(property: Str) -> List<Text>? {
   else                  => none
 }
 
-fn is_subject(element: Element, subject: Str) -> Bool {
-  name = subject.strip_prefix("dc:") else return property_of(element) == subject
-  element.is_named(dublin_core, name)
-}
-
-fn lacks_subject(package: Package, manifest: Manifest, meta: Element, subjects: [Text]) -> Bool {
-  refines = meta.attribute("refines") else return true
-  match refinements.subject_of(package, manifest, refines) {
-    some(:element(index)) =>
-      not subjects.any(subject => is_subject(package.element(index), subject))
-    some(:resource(_)) => true
-    none => false  // That's an error of its own.
-  }
+fn is_one_of(subjects: [Text], element: Element, property: Text?) -> Bool {
+  subjects.any(subject => if subject.strip_prefix("dc:") is some(name) {
+    element.is_named(dublin_core, name)
+  } else {
+    property == subject
+  })
 }
 
 pub fn check(package: Package, manifest: Manifest, edit findings: Findings) {
-  for element in package.document.elements {
-    property = property_of(element) else continue
+  elements = package.document.elements
+
+  // Each is read once, as it's copied, and many metas may refine one whose property is long.
+  properties = elements.map(property_of)
+  for index, element in elements {
+    property = properties[index] else continue
     subjects = subjects_of(property) else continue
-    if lacks_subject(package, manifest, element, subjects) {
-      findings.error(element.at, "{property} has to refine {subjects.join(" or ")}")
+    if element.attribute("refines") is some(refines) {
+      // One that leads nowhere is an error of its own.
+      subject = refinements.subject_of(package, manifest, refines) else continue
+      if subject is :element(refined)
+          and is_one_of(subjects, elements[refined], properties[refined]) {
+        continue
+      }
     }
+
+    findings.error(element.at, "{property} has to refine {subjects.join(" or ")}")
   }
 }

@@ -25,10 +25,10 @@ def run(expected_errors, *args):
     return done.stdout
 
 
-def check(expected_errors, metadata="", manifest="", spine="", prolog=""):
+def check(expected_errors, metadata="", manifest="", spine="", prolog="", prefix=""):
     """Checks a package that's all on one line, and returns the report."""
     package = prolog + (
-        '<package xmlns="http://www.idpf.org/2007/opf" version="3.0" unique-identifier="uid">'
+        f'<package xmlns="http://www.idpf.org/2007/opf" version="3.0" unique-identifier="uid" prefix="{prefix}">'
         '<metadata xmlns:dc="http://purl.org/dc/elements/1.1/">'
         '<dc:identifier id="uid">1</dc:identifier><dc:title>T</dc:title>'
         '<dc:language>en</dc:language><meta property="dcterms:modified">2024-01-01T00:00:00Z</meta>'
@@ -91,3 +91,21 @@ assert check(0, manifest=images + script).count(": warning: ") == COUNT
 check(0, prolog="<!DOCTYPE package [" + "<?note it's ]>?> <!-- ]> -->" * COUNT + "]>")
 check(1, prolog="<!DOCTYPE package [" + each(lambda n: f'<!ENTITY e{n} "&e{n + 1};&e{n + 1};">') + "]>")
 check(COUNT, prolog="<!DOCTYPE package>" * (COUNT + 1))
+
+# Many prefixes, each of which is used, and then as many that lack their URLs.
+named = each(lambda n: f'<meta property="p{n}:a">v</meta>')
+check(0, prefix=each(lambda n: f"p{n}: urn:{n} "), metadata=named)
+check(COUNT + 1, prefix=each(lambda n: f"p{n}: "), metadata=named)
+
+# One itemref with many words that agree, many that conflict with the first, and many that are unknown.
+words = "page-spread-left " * COUNT + "page-spread-right " * COUNT + each(lambda n: f"rendition:flow-{n} ")
+check(2 * COUNT, manifest=item("a", "nav"), spine=f'<itemref idref="a" properties="{words}"/>')
+
+# A setting that's repeated ever deeper in one metadata, and then given once in each of many.
+flow = '<meta property="rendition:flow">auto</meta>'
+check(COUNT - 1, metadata=f"<a>{flow}" * COUNT + "</a>" * COUNT)
+check(0, metadata=f"<metadata>{flow}</metadata>" * COUNT)
+
+# Many metas that refine one whose property is huge.
+typed = '<meta refines="#big" property="collection-type">set</meta>' * COUNT
+check(COUNT, metadata=f'<meta id="big" property="schema:{LONG * 10}">v</meta>' + typed)
