@@ -9,6 +9,7 @@ import ./manifest { Manifest }
 import ./metadata
 import ./names
 import ./opf { Package }
+import ./prefixes
 import ./refinements
 import ./report { FileReport, Report }
 import ./roles
@@ -31,6 +32,22 @@ spec fn references_are_checked(package: Package, items: Manifest, findings: Find
     and hrefs.links_are_checked(package, findings)
     and hrefs.links_were_looked_up(package, findings)
     and hrefs.guide_is_checked(package, items, findings)
+}
+
+// Rule 11: it only adds findings, and isn't given the links.
+fn check_vocabularies(package: Package, items: Manifest, edit findings: Findings) {
+  claim never panics
+  claim findings.keeps(old findings)
+
+  // Rule 10: a name that's undeclared or unknown is an error.
+  claim any prefixes.read returned declared {
+    prefixes.are_of(package, declared) and names.are_checked(package, declared, findings)
+  }
+
+  declared = prefixes.read(package, edit findings)
+  names.check(package, declared, edit findings)
+  settings.check(package, edit findings)
+  subjects.check(package, items, edit findings)
 }
 
 fn check_contents(
@@ -78,6 +95,11 @@ fn check_contents(
       and (if findings.has_no_errors() { chains.has_no_cycle() })
   }
 
+  // Rule 10: the names are checked, and what's found there is kept.
+  claim any check_vocabularies(checked, _, found) returned _ {
+    identical(checked, package) and findings.keeps(found)
+  }
+
   metadata.check(package, edit links, edit findings)
   items = manifest.read(package, absence_of, edit findings)
   chains = fallbacks.follow(package, items, edit links, edit findings)
@@ -86,10 +108,8 @@ fn check_contents(
   roles.check(package, items, edit links, edit findings)
   hrefs.check(package, items, absence_of, edit links, edit findings)
 
-  // Rule 11: what follows has to stay last, as errors at one position are listed in this order.
-  names.check(package, edit findings)
-  settings.check(package, edit findings)
-  subjects.check(package, items, edit findings)
+  // Rule 11: this has to stay last, as errors at one position are listed in this order.
+  check_vocabularies(package, items, edit findings)
 
   // What each check found is still there after the later ones.
   prove are_items_of(package, items)

@@ -45,6 +45,8 @@ pub fn Choices.new() -> Choices { Choices {} }
 
 // Adds the itemref's next word, and reports the first earlier one that it conflicts with.
 pub fn Choices.add(edit self, word: Str, at: Position, edit findings: Findings) {
+  claim findings.keeps(old findings)
+
   choice = choice_of(word) else return
   for earlier, made in @by_word {
     if made.topic == choice.topic and made.value != choice.value {
@@ -86,6 +88,9 @@ fn check_value(meta: Element, setting: Setting, edit findings: Findings) {
 }
 
 pub fn check(package: Package, edit findings: Findings) {
+  claim never panics
+  claim findings.keeps(old findings)
+
   around = metadata_around(package)
   var firsts = Map<(Size, Setting), Position>()
   for index, element in package.document.elements {

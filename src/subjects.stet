@@ -26,6 +26,9 @@ fn is_one_of(subjects: [Text], element: Element, property: Text?) -> Bool {
 }
 
 pub fn check(package: Package, manifest: Manifest, edit findings: Findings) {
+  claim never panics
+  claim findings.keeps(old findings)
+
   elements = package.document.elements
 
   // Each is read once, as it's copied, and many metas may refine one whose property is long.
