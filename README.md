@@ -54,6 +54,15 @@ is wrong or the folder can't be opened, and 3 if the report couldn't be written.
   audio, video or a font is an error, or just a warning if some item is marked `scripted`.
 - **Spine:** each entry's item, or one along its fallback chain, is an existing XHTML or SVG document
   by its declared media type; no item is repeated; at least one entry is linear.
+- **Prefixes:** the package's `prefix` is pairs such as `ex: https://example.org/`. Any prefix in a
+  `property`, `properties`, `scheme` or `rel` is declared there, or is one that EPUB reserves.
+- **Names:** a meta's, item's or itemref's property that has no prefix, or the prefix `rendition`, is one
+  that EPUB 3.3 lists for that element. None holds white space or ends with a colon.
+- **Fixed layout:** `rendition:layout`, `orientation`, `spread` and `flow` have one of their values, refine
+  nothing, and are given at most once in each metadata. An itemref doesn't give two values for one of
+  them, or two page sides.
+- **What refines what:** a `role`, `title-type`, `identifier-type`, `authority`, `term`, `source-of` or
+  `collection-type` directly refines an element of the kind that it's for.
 - **Left over from EPUB 2:** the spine's `toc`, the `<guide>` and `<meta name="cover">`.
 
 ## What's left out
@@ -62,8 +71,10 @@ is wrong or the folder can't be opened, and 3 if the report couldn't be written.
 - The chapters' own markup, and the contents of every other resource. So it doesn't notice a file that
   isn't of its declared type, an image that needs a fallback, or a file that the manifest doesn't list.
 - Remote resources, which are never fetched.
-- Vocabularies: `prefix`, the names and values of properties (fixed layout, durations, roles), a link's
-  `rel` and media type, language tags, text and page direction, and the syntax of identifiers.
+- EPUB's extensions, such as dictionaries. **Their names are refused,** as in `properties="dictionary"`.
+- Other vocabularies: which names a prefix other than `rendition` has, the URLs in `prefix`, the values of
+  other properties (viewports, durations, roles), which words a link's `rel` and `properties` may have, a
+  link's media type, language tags, text and page direction, and the syntax of identifiers.
 - The rules of `<collection>` and `<bindings>`, the rest of the package's schema, and EPUB 2 packages.
 - DTDs. A DOCTYPE's declarations aren't read, so they're an error, and so is using an entity that they
   declare. **This refuses some books that EPUB allows.** To have one pass, remove the declarations, and
@@ -94,6 +105,10 @@ Proved:
   checks withdraws an earlier finding.
 - **Remote items.** Unless an item in the same manifest is marked `scripted`, there's an error at the `href`
   of each remote item that isn't audio, video or a font. Which media types those are is only tested.
+- **Names.** The prefixes that count as declared are just the reserved ones and those that `prefix` pairs
+  with a URL. Each name that's undeclared, or unknown where it stands, has an error at its attribute. The
+  check of a name reports nothing if it's declared and known. What counts as a valid id is only tested.
+- **Names, settings and what refines what** are checked without withdrawing any other finding.
 - **The verdict.** Once a book is checked and its report written, the exit code is 0 if no error was
   recorded, and 1 otherwise. No error means that every package document that was found in the container,
   and at least one, was read and checked, that it has no cycle, and that each of its spine entries is
@@ -114,14 +129,18 @@ Only tested:
   words, including the names in a cycle, and the list of links, including that the document shown for an
   entry is the first along its chain.
 - The rules on DOCTYPEs. Generated ones are compared with the grammar above.
+- The error for words left over in `prefix`, the settings' metas, an itemref's conflicts, what has to refine
+  what, and the order of errors at one position. Generated prefixes and itemrefs are compared with plain
+  models. Every listed name, and names that are nearly one, are tried on each kind of element.
 - That a sound reference gets no error, and that a scripted item makes a remote image just a warning.
   Generated books are compared with a plain model.
-- Every other check above. To see that none of their faults hides another, 43 faults are tried alone, in
+- Every other check above. To see that none of their faults hides another, 53 faults are tried alone, in
   every pair, all at once and in random mixes.
 - Speed: a chain of 100,000 links takes about half a second.
 
 Checked by the compiler: no check asks for the count or the list of what has been found so far, and only
-the checks of fallbacks and refinements report cycles.
+the checks of fallbacks and refinements report cycles. Those of names, settings and what refines what
+aren't given the list of links, so they can't change it.
 
 Enforced at run time, by the limits in package.stet: it writes no file, uses no network, and reads only
 the folder that it's given.
