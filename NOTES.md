@@ -1,7 +1,9 @@
 # Notes
 
 ## Open questions
-None.
+- Should a spine entry pass while its chapter is pending? The ticket for `--pending` says that waiting for a
+  file shouldn't fail the book, but SPEC.md and rule 1 ask for an existing document. For now the rule
+  stands: the item gets the warning, but the entry is an error unless a fallback can be shown.
 
 ## Rules that must always hold
 1. A spine entry passes exactly when its item, or one along its fallback chain, is declared as XHTML or
@@ -18,6 +20,8 @@ None.
     called unknown.
 11. The errors about prefixes, names, settings and what refines what hide no other fault, and change no
     resolved link. At one position, they come after all other errors.
+12. Each item or link whose file is pending gets the warning that says so, and no other does. Without
+    `--pending`, no file is pending.
 
 ## Other rules
 - A spine entry passes if its chain reaches a content document, whatever else is wrong with the chain.
@@ -28,6 +32,11 @@ None.
   the first item). A broken fallback ends its chain.
 - A file's name has to match exactly, in case and in Unicode form, even on a disk that doesn't care.
 - No symbolic link in the book is followed, even if it stays inside, so none counts as an existing file.
+- A missing container or rootfile is an error even if a `--pending` PATH covers it.
+- A file can be pending though a folder above it is spelled another way, or is a file. It can't if it's there
+  under any other spelling of its path, as `Audio/2.mp3` is for `audio/2.mp3` even when both folders exist.
+- An empty PATH covers nothing, and nor does `/`. One that looks like an option is written `--pending=-a.jpg`.
+  A control character in a PATH is written as itself, and not as the U+FFFD that the report shows.
 - Media types are compared without their case and parameters. `text/html` isn't a content document.
 - Spaces around an attribute's value are ignored. A space inside a URL is an error, but the URL is
   still followed.
