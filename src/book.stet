@@ -2,10 +2,13 @@
 import io
 import system
 import unicode
+import ./findings { Findings, Position }
+import ./pending { PendingPaths }
 
 // Why a path isn't a file that would reach a reader.
 pub type Absence =
   | missing
+  | pending  // missing, but the editor is waiting for it
   | spelled(actual: Text)
   | folder
   | link
@@ -16,6 +19,7 @@ pub Absence is Shown {
   fn text(self) -> Text {
     match self {
       :missing => "doesn't exist"
+      :pending => "is pending"
       :spelled(actual) => "doesn't exist, though {actual} does, and names have to match exactly"
       :folder => "is a folder"
       :link => "is reached by a symbolic link, which isn't followed"
@@ -26,15 +30,23 @@ pub Absence is Shown {
   }
 }
 
+// Reports that the href at `at` names a file that isn't in the book.
+pub fn Absence.report(self, path: Str, at: Position, edit findings: Findings) {
+  message = "the file {path} {self}"
+  if self is :pending { findings.warning(at, message) } else { findings.error(at, message) }
+}
+
 // The checks call `absence_of` through this, so that their claims can say what it answered.
 pub fn look_up(path: Str, absence_of: fn(Str) -> Absence?) -> Absence? { absence_of(path) }
 
 // The names in one folder.
 type Listing { names: Set<Text>, by_loose_key: Map<Text, Text> }
 
-pub type Book { folder: io.Folder, listings: Map<Text, Listing> = Map() }
+pub type Book { folder: io.Folder, pending: PendingPaths, listings: Map<Text, Listing> = Map() }
 
-pub fn Book.open(path: Path) -> Book { Book { folder: io.Folder.open_to_read(path) } }
+pub fn Book.open(path: Path, take pending: PendingPaths = PendingPaths([])) -> Book {
+  Book { folder: io.Folder.open_to_read(path), pending }
+}
 
 // Some disks take names to be the same if they differ only in case or in how accents are composed.
 fn loose_key(name: Str) -> Text { unicode.nfc(unicode.fold_full(unicode.nfd(name))) }
@@ -90,10 +102,13 @@ pub fn Book.read(edit self, path: Str) -> List<u8> {
   file.read_all() catch e { fail absence_for(e.reason) }
 }
 
-// Returns none if `path` is a regular file that can be opened.
+// Returns none if `path` is a regular file that can be opened. Only this says `:pending`.
 pub fn Book.absence(edit self, path: Str) -> Absence? {
   claim if result is none { Book.open_file(_, path) returned _ }
 
-  _ = @open_file(path) catch absence { return absence }
+  _ = @open_file(path) catch absence {
+    return if absence is :missing and @pending.covers(path) { :pending } else { absence }
+  }
+
   none
 }

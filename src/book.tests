@@ -39,3 +39,23 @@ test "a link isn't followed" {
   var book = Book.open("book")
   expect book.read(each("file", "up/secret")) fails :link
 }
+
+test "a covered file is pending only if it simply doesn't exist" {
+  file_details.make_symlink("gone", "book/dangling")
+  file_details.make_symlink("text", "book/linked")
+  Fs.denied = ["book/locked"]
+  (path, absence) = each(
+    ("two.xhtml", Absence.pending),
+    ("audio/fr/1.mp3", Absence.pending),
+    ("Text/two.xhtml", Absence.pending),
+    ("text/One.xhtml/a", Absence.pending),
+    ("text/one.xhtml", Absence.spelled("text/One.xhtml")),
+    ("caf\u{e9}", Absence.spelled("cafe\u{301}")),
+    ("text", Absence.folder),
+    ("dangling", Absence.link),
+    ("linked/two.xhtml", Absence.link),
+    ("locked", Absence.unreadable(:denied)),
+  )
+  var book = Book.open("book", PendingPaths([copy path.bytes]))
+  expect book.absence(path) == absence
+}

@@ -84,9 +84,7 @@ fn check_link(
   target = attributes.resolve_url(package.path, "href", href, edit findings) else return
   links.add(:other, "link {link.attribute("rel")?.value else "(no rel)"}", "{target.place}")
   :local(path) = target.place else return
-  if look_up(path, absence_of) is some(absence) {
-    findings.error(href.at, "the file {path} {absence}")
-  }
+  if look_up(path, absence_of) is some(absence) { absence.report(path, href.at, edit findings) }
 
   if path == package.path and target.fragment is some(id) and not package.ids.has(id) {
     findings.error(href.at, "href \"{href.value}\" names no element")

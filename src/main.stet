@@ -1,21 +1,29 @@
-// opfcheck [--quiet] BOOK
+// opfcheck [--quiet] [--pending PATH]... BOOK
 //
 // Checks the package document of the EPUB 3.3 book that's unpacked in the folder BOOK.
 must terminate  // Rule 3: no book can keep a loop running.
 
 import cli
 import io
+import system
 import ./book { Book }
 import ./checker
+import ./pending { PendingPaths }
 import ./report { Report }
 
 // Checks the package document of an unpacked EPUB 3.3 book.
 data Options {
   book: cli.File,  // the folder that holds META-INF
   quiet: Bool,     // print only the faults, and not the resolved links
+  // only warn if this file doesn't exist yet. PATH starts at BOOK,
+  // as in EPUB/cover.jpg, and one that ends with / covers every
+  // file below it
+  pending: List<Text>,
 }
 
-Options is cli.Cli { book as "BOOK", quiet as "-q --quiet" }
+Options is cli.Cli {
+  book as "BOOK", quiet as "-q --quiet", pending as "--pending PATH"
+}
 
 fn main() -> u8 {
   // Rule 5: once a book has been checked, the exit code is its verdict, unless the report was lost.
@@ -41,7 +49,8 @@ fn main() -> u8 {
   claim if result == 0 { checker.check_book called or cli.read failed }
 
   options = cli.read<Options>("opfcheck") catch e { return cli.report(e) }
-  var book = Book.open(options.book.path()) catch e {
+  pending = PendingPaths(options.pending.map(path => system.raw_name_bytes(path)))
+  var book = Book.open(options.book.path(), pending) catch e {
     if e.reason is :not_folder { return io.report(2, "opfcheck: {e} (unpack the book first)") }
     return io.report(2, "opfcheck: {e}")
   }

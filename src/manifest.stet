@@ -157,7 +157,7 @@ fn read_item(
       }
 
       if look_up(path, absence_of) is some(absence) {
-        findings.error(href.at, "the file {path} {absence}")
+        absence.report(path, href.at, edit findings)
       } else {
         item.is_in_book = true
       }

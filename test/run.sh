@@ -39,6 +39,20 @@ expect_text out "EPUB/chart.svg is reached by a symbolic link"
 expect_text out "EPUB/chapter1.xhtml isn't a regular file"
 expect_text out "Failed: 5 errors"
 
+# Neither is pending.
+mv out without_pending
+expect_exit 1 "$PROGRAM" --pending EPUB/ book
+diff without_pending out
+
+# In an argument, U+10FE80 is how the byte 0x80 is held, but a PATH that has one isn't the other.
+odd_name=$(printf '\364\217\272\200')
+shown_name=$(printf '\357\277\275')
+sed "s/tides.csv/$odd_name/" "$example/EPUB/package.opf" > book/EPUB/package.opf
+expect_exit 1 "$PROGRAM" --pending "EPUB/$odd_name" book
+expect_text out "warning: the file EPUB/$shown_name is pending"
+expect_exit 1 "$PROGRAM" --pending "EPUB/$(printf '\200')" book
+expect_text out "error: the file EPUB/$shown_name doesn't exist"
+
 mkdir empty
 expect_exit 1 "$PROGRAM" empty
 expect_text out "the package document can't be found"
@@ -48,3 +62,4 @@ expect_text err 'no such file or folder'
 
 expect_exit 0 "$PROGRAM" --help
 expect_text out usage
+expect_text out '--pending PATH'
