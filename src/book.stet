@@ -40,7 +40,7 @@ pub fn Absence.report(self, path: Str, at: Position, edit findings: Findings) {
 pub fn look_up(path: Str, absence_of: fn(Str) -> Absence?) -> Absence? { absence_of(path) }
 
 // The names in one folder.
-type Listing { names: Set<Text>, by_loose_key: Map<Text, Text> }
+type Listing { names: Set<Text>, by_loose_key: Map<Text, List<Text>> }
 
 pub type Book { folder: io.Folder, pending: PendingPaths, listings: Map<Text, Listing> = Map() }
 
@@ -51,28 +51,53 @@ pub fn Book.open(path: Path, take pending: PendingPaths = PendingPaths([])) -> B
 // Some disks take names to be the same if they differ only in case or in how accents are composed.
 fn loose_key(name: Str) -> Text { unicode.nfc(unicode.fold_full(unicode.nfd(name))) }
 
+fn path_in(folder: Str, name: Str) -> Text {
+  if folder.is_empty() { name } else { "{folder}/{name}" }
+}
+
+// Returns none if the folder can't be listed. Opening a file in it then tells what's wrong.
+fn Book.listing(edit self, folder: Str) -> edit Listing? {
+  if not @listings.has(folder) {
+    names = @folder.list_names(folder) catch _ { return none }
+    by_loose_key = names.group_by(name => loose_key(name))
+    @listings[folder] = Listing { names: Set.of(names), by_loose_key }
+  }
+
+  @listings.get(folder)
+}
+
 // Returns how the disk spells `path`, or none if it lists nothing like it.
 fn Book.actual_spelling(edit self, path: Str) -> Text? {
   var actual = ""
   for name in path.split('/') {
-    if not @listings.has(actual) {
-      // If a folder can't be listed, opening the file in it tells what's wrong.
-      names = @folder.list_names(actual) catch _ { return none }
-      by_loose_key = Map.of(names, each => (loose_key(each), each))
-      @listings[actual] = Listing { names: Set.of(names), by_loose_key }
-    }
-
-    listing = @listings[actual]
+    listing = try @listing(actual)
     found: Text = if listing.names.has(name) {
       name
     } else {
-      try listing.by_loose_key.get(loose_key(name))
+      try listing.by_loose_key.get(loose_key(name))?.last()
     }
 
-    actual = if actual.is_empty() { found } else { "{actual}/{found}" }
+    actual = path_in(actual, found)
   }
 
   actual
+}
+
+// Where there's both an audio and an Audio, `actual_spelling` looks in one, and this in each.
+fn Book.has_any_spelling(edit self, path: Str) -> Bool {
+  var spellings: List<Text> = [""]
+  for name in system.decode_file_name(path.bytes).split('/') {
+    var below = List<Text>()
+    for folder in spellings {
+      listing = @listing(folder) else continue
+      alike = listing.by_loose_key.get(loose_key(name)) else continue
+      for found in alike { below.push(path_in(folder, found)) }
+    }
+
+    spellings = below
+  }
+
+  not spellings.is_empty()
 }
 
 fn absence_for(reason: system.FsError) -> Absence {
@@ -107,7 +132,8 @@ pub fn Book.absence(edit self, path: Str) -> Absence? {
   claim if result is none { Book.open_file(_, path) returned _ }
 
   _ = @open_file(path) catch absence {
-    return if absence is :missing and @pending.covers(path) { :pending } else { absence }
+    is_pending = absence is :missing and @pending.covers(path) and not @has_any_spelling(path)
+    return if is_pending { :pending } else { absence }
   }
 
   none

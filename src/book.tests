@@ -59,3 +59,11 @@ test "a covered file is pending only if it simply doesn't exist" {
   var book = Book.open("book", PendingPaths([copy path.bytes]))
   expect book.absence(path) == absence
 }
+
+test "a file that came in a second spelling of its folder isn't pending" {
+  Fs.files["book/Text/two.xhtml"] = []
+  var book = Book.open("book", PendingPaths([concat(["text/"]), concat(["TEXT/"])]))
+  expect book.absence(each("text/two.xhtml", "text/Two.xhtml", "TEXT/two.xhtml")) == :missing
+  expect book.absence("TEXT/One.xhtml") == :spelled("text/One.xhtml")
+  expect book.absence("text/three.xhtml") == :pending
+}
