@@ -15,6 +15,7 @@ table Format | media_type: Str {
 // The ways that an item can fail to be in the book, and some words of what's said about each.
 table Lack | href: Str                    | finding: Str {
   missing  | "href='gone"                 | "error: the file EPUB/gone"
+  pending  | "href='awaited"              | "warning: the file EPUB/awaited"
   outside  | "href='../../a"              | "leads out of the book's folder"
   absolute | "href='/a"                   | "begins with /, but has to be relative"
   remote   | "href='https://example.org/" | ": https://example.org/"
@@ -127,11 +128,12 @@ test "every fault that the model finds is reported, and no other" (model: ModelB
     expect found.any(each => each.starts_with("{line}:") and each.contains(words))
   }
 
-  // A remote item is only a warning if any item is scripted, and all else is an error.
+  // A pending item is a warning, as is a remote one if any item is scripted. All else is an error.
   has_script = model.items.any(item => item.is_scripted)
   warnings = found.filter(each => not each.contains(": error: "))
-  expect warnings.size == model.items.count(item => has_script and item.lack == :remote)
-  expect warnings.all(each => each.contains(": warning: https://example.org/"))
+  remote_count = model.items.count(item => has_script and item.lack == :remote)
+  expect warnings.size == remote_count + model.items.count(item => item.lack == :pending)
+  expect warnings.count(each => each.contains(": warning: https://example.org/")) == remote_count
 }
 
 test "the reading order shows the documents that the model finds" (model: ModelBook) {

@@ -40,6 +40,8 @@ const catalog = """
     7: error: href "../../r.xml" leads out of the book's folder
   <link href='[r|gone].xml'/>
     7: error: the file EPUB/gone.xml doesn't exist
+  <link href='[r|awaited].xml'/>
+    7: warning: the file EPUB/awaited.xml is pending
   <link href='#[uid|x]'/>
     7: error: href "#x" names no element
   <meta property='[ex|xe]:a'>v</meta>
@@ -68,6 +70,8 @@ const catalog = """
     7: error: href "../../d" leads out of the book's folder
   <item href='[e|gone]' id='e' media-type='text/css'/>
     7: error: the file EPUB/gone doesn't exist
+  <item href='[q|awaited]' id='q' media-type='text/css'/>
+    7: warning: the file EPUB/awaited is pending
   <item [id='f' |]href='f' media-type='text/css'/>
     1: error: <item> needs a value for id
   <item fallback='[nav|x]' id='g' href='g' media-type='text/css'/>
@@ -77,7 +81,7 @@ const catalog = """
   <item media-overlay='[smil|x]' id='i' href='i' media-type='application/xhtml+xml'/>
     7: error: media-overlay "x" names no manifest item
   <item id='smil' href='[smil|nav]' media-type='application/smil+xml'/>
-    1: error: EPUB/nav is already listed at 27:11
+    1: error: EPUB/nav is already listed at 28:11
   <item [xml:|]lang='en' id='ncx' href='ncx' media-type='application/x-dtbncx+xml'/>
     7: error: <item> has no attribute called lang
   <item href='j[|#top]' id='j' media-type='image/svg+xml'/>

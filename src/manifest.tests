@@ -109,3 +109,24 @@ test "a file on the author's disk, or a URL with no host, isn't a remote resourc
       `7:7: error: href "track:1.mp3" names neither a file in the book nor a host`,
     ]
 }
+
+test "a pending file's warning stands where its error would, among the href's other faults" {
+  (name, finding) = each(
+    ("gone", "error: the file META-INF/gone a doesn't exist"),
+    ("awaited", "warning: the file META-INF/awaited a is pending"),
+  )
+  items = """
+    <item href='../META-INF/{name} a#top' id='a' media-type='text/css'/>
+    <item href='../META-INF/{name}%20a' id='b' media-type='text/css'/>
+    """
+  packaging = "error: the manifest can't list META-INF/{name} a, which is part of the packaging"
+  expect faults(package_with(manifest: items)) == [
+    "5:7: error: href \"../META-INF/{name} a#top\" has a space, which a URL has to write as %20",
+    "5:7: error: href \"../META-INF/{name} a#top\" has a fragment, but an item is a whole file",
+    "5:7: {packaging}",
+    "5:7: {finding}",
+    "6:1: error: META-INF/{name} a is already listed at 5:1",
+    "6:7: {packaging}",
+    "6:7: {finding}",
+  ]
+}

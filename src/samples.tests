@@ -2,10 +2,13 @@
 import ./checker
 import ./report { FileReport }
 
-// Checks a package document in a book that has every file but those with "gone" in their names.
+// Checks a package document in a book that has every file but those with "gone" in their names,
+// which are missing, and those with "awaited", which are pending.
 pub fn checked(source: Str) -> FileReport {
   checker.check_package("EPUB/package.opf", source, path => if path.contains("gone") {
     :missing
+  } else if path.contains("awaited") {
+    :pending
   } else {
     none
   })

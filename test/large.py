@@ -25,7 +25,7 @@ def run(expected_errors, *args):
     return done.stdout
 
 
-def check(expected_errors, metadata="", manifest="", spine="", prolog="", prefix=""):
+def check(expected_errors, metadata="", manifest="", spine="", prolog="", prefix="", pending=()):
     """Checks a package that's all on one line, and returns the report."""
     package = prolog + (
         f'<package xmlns="http://www.idpf.org/2007/opf" version="3.0" unique-identifier="uid" prefix="{prefix}">'
@@ -37,11 +37,12 @@ def check(expected_errors, metadata="", manifest="", spine="", prolog="", prefix
         f'{manifest}</manifest><spine><itemref idref="nav"/>{spine}</spine></package>'
     )
     Path("book/a.opf").write_text(package)
-    report = run(expected_errors, "book")
+    options = [f"--pending={path}" for path in pending]
+    report = run(expected_errors, *options, "book")
     assert len(report) < 20 * len(package)
 
     # Only the links, which end with a blank line, are left out by -q.
-    assert run(expected_errors, "-q", "book") == report.split("\n\n")[-1]
+    assert run(expected_errors, "-q", *options, "book") == report.split("\n\n")[-1]
     return report
 
 
@@ -109,3 +110,9 @@ check(0, metadata=f"<metadata>{flow}</metadata>" * COUNT)
 # Many metas that refine one whose property is huge.
 typed = '<meta refines="#big" property="collection-type">set</meta>' * COUNT
 check(COUNT, metadata=f'<meta id="big" property="schema:{LONG * 10}">v</meta>' + typed)
+
+# Many missing files and many PATHs, which each cover one, and then a very deep path.
+recordings = each(lambda n: f'<item id="i{n}" href="{n}/a" media-type="audio/mp4"/>')
+paths = [f"{n}/" for n in range(10_000)] + [f"{n}/a" for n in range(10_000, 20_000)]
+assert check(COUNT - len(paths), manifest=recordings, pending=paths).count(" is pending\n") == len(paths)
+assert " is pending\n" in check(0, metadata=f'<link href="{"a/" * COUNT}a"/>', pending=["a/" * 50_000])
