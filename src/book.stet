@@ -30,14 +30,32 @@ pub Absence is Shown {
   }
 }
 
+spec fn Absence.is_reported(self, path: Str, at: Position, findings: Findings) -> Bool {
+  if self is :pending {
+    findings.has_warning(at, "the file ".bytes + path.bytes + " is pending".bytes)
+  } else {
+    findings.has_error(at)
+  }
+}
+
 // Reports that the href at `at` names a file that isn't in the book.
 pub fn Absence.report(self, path: Str, at: Position, edit findings: Findings) {
+  claim findings.keeps(old findings) and findings.all().size == (old findings).all().size + 1
+  claim @is_reported(path, at, findings)
+
   message = "the file {path} {self}"
   if self is :pending { findings.warning(at, message) } else { findings.error(at, message) }
 }
 
 // The checks call `absence_of` through this, so that their claims can say what it answered.
 pub fn look_up(path: Str, absence_of: fn(Str) -> Absence?) -> Absence? { absence_of(path) }
+
+// Rule 12: the book lacks `path`, which is a warning at `at` if it's pending, and else an error.
+pub spec fn absence_is_reported(path: Str, at: Position, findings: Findings) -> Bool {
+  any look_up(asked) returned some(absence) {
+    asked == path and absence.is_reported(path, at, findings)
+  }
+}
 
 // The names in one folder.
 type Listing { names: Set<Text>, by_loose_key: Map<Text, List<Text>> }
@@ -130,6 +148,17 @@ pub fn Book.read(edit self, path: Str) -> List<u8> {
 // Returns none if `path` is a regular file that can be opened. Only this says `:pending`.
 pub fn Book.absence(edit self, path: Str) -> Absence? {
   claim if result is none { Book.open_file(_, path) returned _ }
+
+  // Rule 12: a file is pending just if a PATH covers it, and it isn't there in any form.
+  claim (result is some(:pending))
+    == (@pending.has_one_covering(path)
+      and Book.open_file(_, path) failed :missing
+      and Book.has_any_spelling(_, path) returned false)
+
+  // The harm: a file that nobody said to wait for never gets another answer than the disk's.
+  claim if result is some(absence) and not (old @pending).has_one_covering(path) {
+    any Book.open_file(_, opened) failed reason { opened == path and reason == absence }
+  }
 
   _ = @open_file(path) catch absence {
     is_pending = absence is :missing and @pending.covers(path) and not @has_any_spelling(path)

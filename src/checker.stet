@@ -22,7 +22,8 @@ spec fn are_items_of(package: Package, items: Manifest) -> Bool {
   items.is_of(package) and every item in items.items { item.was_looked_up() }
 }
 
-// Rule 4: each broken reference has an error at its attribute, whatever else is wrong.
+// Rule 4: each broken reference has an error at its attribute, whatever else is wrong. One to a
+// pending file has a warning.
 spec fn references_are_checked(package: Package, items: Manifest, findings: Findings) -> Bool {
   metadata.identifier_is_checked(package, findings)
     and (every item in items.items { item.has_href_checked(package, findings) })
@@ -152,6 +153,9 @@ pub fn check_package(path: Str, file: [u8], absence_of: fn(Str) -> Absence?) -> 
 pub fn check_book(edit book: Book) -> Report {
   // Rule 2: cycles are reported only by the two checks whose claims count those reports.
   claim never uses Package.report_cycle except [fallbacks.follow, refinements.follow]
+
+  // Rule 12: only an item's or a link's href is reported as pending.
+  claim never uses Absence.report except [manifest.read_item, hrefs.check_link]
 
   // Rule 3. It would take a file of 2^63 characters to overflow a line or a column.
   claim never panics except [Position.advance]

@@ -48,6 +48,12 @@ pub spec fn Findings.has_message(self, at: Position, message: Str) -> Bool {
   }
 }
 
+pub spec fn Findings.has_warning(self, at: Position, message: [u8]) -> Bool {
+  any finding in @found {
+    finding.at == at and finding.severity == :warning and finding.message.bytes == message
+  }
+}
+
 pub fn Findings.new() -> Findings { Findings {} }
 
 pub fn Findings.error(edit self, at: Position, message: Str) {

@@ -1,6 +1,6 @@
 // The hrefs outside the manifest: those of <link>s, and of the references in EPUB 2's <guide>.
 import ./attributes
-import ./book { Absence, look_up }
+import ./book { Absence, absence_is_reported, look_up }
 import ./findings { Findings }
 import ./links { Links }
 import ./manifest { Manifest }
@@ -30,10 +30,10 @@ spec fn link_is_checked(package: Package, element: Element, findings: Findings) 
   if link_href(element) is some(href) and is_broken(package, href) { findings.has_error(href.at) }
 }
 
-// It's also an error if it names a local file that the disk doesn't have.
+// It's also an error if it names a local file that the disk doesn't have, unless that's pending.
 spec fn link_was_looked_up(package: Package, element: Element, findings: Findings) -> Bool {
   if link_href(element) is some(href) and local_path(package, href) is some(path) {
-    look_up(path) returned none or findings.has_error(href.at)
+    look_up(path) returned none or absence_is_reported(path, href.at, findings)
   }
 }
 
@@ -74,6 +74,15 @@ fn check_link(
   claim findings.keeps(old findings)
   claim link_is_checked(package, link, findings)
   claim link_was_looked_up(package, link, findings)
+
+  // Rule 12: all that's reported of a file is the book's answer for this href, once.
+  claim Absence.report.calls.size <= 1
+  claim before Absence.report(absence, path, at, _) {
+    look_up(path) returned some(absence)
+      and link.attribute("href") is some(href)
+      and href.at == at
+      and local_path(package, href) == path
+  }
 
   attributes.allow_only(
     link,

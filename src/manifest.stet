@@ -1,6 +1,6 @@
 // The manifest's items, and whether their files are there.
 import ./attributes
-import ./book { Absence, look_up }
+import ./book { Absence, absence_is_reported, look_up }
 import ./findings { Findings, excerpt }
 import ./opf { Package }
 import ./urls { Place }
@@ -70,13 +70,17 @@ spec fn lists_a_script(package: Package) -> Bool {
   }
 }
 
-// An href is an error unless its file is in the book, or is remote and something could fetch it.
+// An href is an error unless its file is in the book, is pending, or is remote and something could
+// fetch it.
 pub spec fn Item.has_href_checked(self, package: Package, findings: Findings) -> Bool {
   if package.document.elements.get(@element) is some(element)
       and element.attribute("href") is some(href) {
-    @is_in_book
-      or (@place is some(:remote(_)) and (can_be_remote(@media_type) or lists_a_script(package)))
-      or findings.has_error(href.at)
+    if @place is some(:local(path)) {
+      @is_in_book or absence_is_reported(path, href.at, findings)
+    } else {
+      (@place is some(:remote(_)) and (can_be_remote(@media_type) or lists_a_script(package)))
+        or findings.has_error(href.at)
+    }
   }
 }
 
@@ -134,6 +138,16 @@ fn read_item(
   claim result.element == index and result.is_of(package)
   claim result.was_looked_up()
   claim findings.keeps(old findings) and result.has_href_checked(package, findings)
+
+  // Rule 12: all that's reported of a file is the book's answer for this href, once.
+  claim Absence.report.calls.size <= 1
+  claim before Absence.report(absence, path, at, _) {
+    element = package.document.elements[index]
+    look_up(path) returned some(absence)
+      and element.attribute("href")?.at == at
+      and href_place(package, element) is some(:local(named))
+      and named == path
+  }
 
   element = package.element(index)
   attributes.allow_only(
