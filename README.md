@@ -39,6 +39,23 @@ That example has three mistakes, and prints:
 It exits with 0 if there are no errors (warnings are allowed), 1 if there are, 2 if the command line
 is wrong or the folder can't be opened, and 3 if the report couldn't be written.
 
+## Files that haven't arrived yet
+    tmp/main --pending EPUB/cover.jpg --pending EPUB/audio/ book
+
+`--pending PATH` names a file that you're waiting for, and may be given any number of times. If an item's or
+a link's `href` names that file and it doesn't exist, the error becomes a warning:
+
+    EPUB/package.opf:10:18: warning: the file EPUB/cover.jpg is pending
+
+- Write PATH as the report does, from the book's folder. It's compared exactly, so case matters, and escapes,
+  `*`, `.` and `..` mean nothing special. One that ends with `/` covers every path below it, at any depth.
+- A PATH that covers nothing, or only files that have arrived, changes nothing.
+- A file keeps its error if it's there under another spelling, is a folder, is reached by a symbolic link,
+  isn't a regular file or can't be read.
+- A pending item's attributes are still checked, and the list of links marks it `unavailable`.
+- **A pending chapter still fails the book if it's in the spine,** unless a fallback can be shown in its place,
+  since a spine entry needs a document that exists.
+
 ## What it checks
 - **Container:** META-INF/container.xml leads to each package document.
 - **XML:** well-formedness, in UTF-8 or UTF-16. It reads on past slips such as a bare `&`, but a
@@ -100,9 +117,13 @@ Proved:
   from exactly its members, in order. Nothing else is reported as a cycle.
 - **Broken references.** Whatever else is wrong in a package that could be read, there's an error at each
   `idref`, `fallback`, `refines`, `media-overlay` and `toc` that names nothing, at each item's or link's
-  `href` that can't be resolved or whose local file is lacking, at each `href` in the guide that names no
-  file in the manifest, and, if there's a `<metadata>`, at a broken `unique-identifier`. None of these
-  checks withdraws an earlier finding.
+  `href` that can't be resolved or whose local file is lacking and isn't pending, at each `href` in the guide
+  that names no file in the manifest, and, if there's a `<metadata>`, at a broken `unique-identifier`. None of
+  these checks withdraws an earlier finding.
+- **Pending files.** A file is pending exactly when a PATH covers it, it was found to be missing, and no other
+  spelling of it was found. Each item's or link's `href` that names one has the warning. What's reported of an
+  `href`'s file is the answer for that very path, at most once. Telling why a file can't be opened, and
+  finding other spellings, are only tested.
 - **Remote items.** Unless an item in the same manifest is marked `scripted`, there's an error at the `href`
   of each remote item that isn't audio, video or a font. Which media types those are is only tested.
 - **Names.** The prefixes that count as declared are just the reserved ones and those that `prefix` pairs
@@ -128,13 +149,14 @@ Only tested:
 - What's printed: that each finding has a whole line to itself and the last line counts them, the messages'
   words, including the names in a cycle, and the list of links, including that the document shown for an
   entry is the first along its chain.
+- That the PATHs are those on the command line, and a pending file's place in the report.
 - The rules on DOCTYPEs. Generated ones are compared with the grammar above.
 - The error for words left over in `prefix`, the settings' metas, an itemref's conflicts, what has to refine
   what, and the order of errors at one position. Generated prefixes and itemrefs are compared with plain
   models. Every listed name, and names that are nearly one, are tried on each kind of element.
 - That a sound reference gets no error, and that a scripted item makes a remote image just a warning.
   Generated books are compared with a plain model.
-- Every other check above. To see that none of their faults hides another, 53 faults are tried alone, in
+- Every other check above. To see that none of their faults hides another, 55 faults are tried alone, in
   every pair, all at once and in random mixes.
 - Speed: a chain of 100,000 links takes about half a second.
 
