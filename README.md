@@ -99,56 +99,60 @@ a link's `href` names that file and it doesn't exist, the error becomes a warnin
 - XML's finer rules on namespaces, such as that the reserved ones can't be bound again.
 
 ## What's proved, and what's only tested
-The proofs about a package start from its elements and attributes, as the XML reader gave them, and from
-the disk's answer about each file. They end at the printed findings and the exit code. `check_contents` in
-src/checker.stet states the main ones.
+The proofs take one package document at a time, once its XML has been read. `check_contents` in
+src/checker.stet states the main ones. They share these limits:
+- They trust the answer to "is this file there, and if not, why?". Getting that answer right for each `href`
+  is only tested.
+- They cover only EPUB's own elements and attributes. An `<item>` in another namespace isn't an item, and
+  `opf:fallback` isn't a fallback.
+- A `#fragment` in another file isn't followed, so a cycle that runs through two packages isn't found.
 
 Proved:
 - **Chains.** The fallbacks and refinements that are followed are just those that the attributes give,
-  on every item and every element, `<link>`s included. A repeated id means its first holder.
+  `<link>`s included. If an id is repeated, a fallback leads to the first item that has it, and a refinement
+  to the first element.
 - **No entry is skipped.** Each `<item>`, `<itemref>` and `<reference>` is either directly inside its
   section, where the rules below apply to it, or is an error.
 - **The spine.** An entry that names an item is reported as unreadable exactly when neither that item nor
-  any along its chain is declared as XHTML or SVG and is in the book. An item is in the book only if its
-  href resolves to a local path, and then exactly when the disk said that the file is there.
-- **The very file.** The function that the checks are given for looking up a path asks the book about that
-  same path, and the book says that a file is there only if it opened one by that name.
+  any along its chain is declared as XHTML or SVG and has its file in the book. A remote file doesn't count.
+- **The very file.** A file counts as in the book only under the exact path that its `href` gives. It's proved
+  that the search of the book's folder finds a file only by opening the path that it was given. That it's
+  given the right path, and stays exact on a disk that ignores case, isn't proved.
 - **Cycles.** Each one is reported as an error, once, at one of its members, with a message that's made
   from exactly its members, in order. Nothing else is reported as a cycle.
-- **Broken references.** Whatever else is wrong in a package that could be read, there's an error at each
-  `idref`, `fallback`, `refines`, `media-overlay` and `toc` that names nothing, at each item's or link's
-  `href` that can't be resolved or whose local file is lacking and isn't pending, at each `href` in the guide
-  that names no file in the manifest, and, if there's a `<metadata>`, at a broken `unique-identifier`. None of
-  these checks withdraws an earlier finding.
+- **Broken references.** Whatever else is wrong in the package, there's an error at each of these, and it
+  removes no other finding:
+  - an `idref`, `fallback`, `refines`, `media-overlay` or `toc` that names nothing
+  - an item's or link's `href` that can't be resolved, or whose local file is lacking and isn't pending
+  - an `href` in the guide that names no file in the manifest
+  - a `unique-identifier` that no `<dc:identifier>` has as its id, if there's a `<metadata>`
 - **Pending files.** A file is pending exactly when a PATH covers it, it was found to be missing, and no other
-  spelling of it was found. Each item's or link's `href` that names one has the warning. What's reported of an
-  `href`'s file is the answer for that very path, at most once. Telling why a file can't be opened, and
-  finding other spellings, are only tested.
+  spelling of it was found. Each item's or link's `href` that names one gets the warning. That the warning
+  replaces the error, so that the book can pass, is only tested.
 - **Remote items.** Unless an item in the same manifest is marked `scripted`, there's an error at the `href`
   of each remote item that isn't audio, video or a font. Which media types those are is only tested.
 - **Names.** The prefixes that count as declared are just the reserved ones and those that `prefix` pairs
   with a URL. Each name that's undeclared, or unknown where it stands, has an error at its attribute. The
-  check of a name reports nothing if it's declared and known. What counts as a valid id is only tested.
-- **Names, settings and what refines what** are checked without withdrawing any other finding.
-- **The verdict.** Once a book is checked and its report written, the exit code is 0 if no error was
-  recorded, and 1 otherwise. No error means that every package document that was found in the container,
-  and at least one, was read and checked, that it has no cycle, and that each of its spine entries is
-  readable.
-- **Every fault is shown.** The text that's written holds the line of each recorded finding, with or without
-  `-q`.
-- **No hangs or crashes.** Every loop in the program comes to an end. That leaves out those that wait for
-  the disk, which in this code are all `for` loops over a list or a path's names. Checking a book and
-  building the report never panic, short of 2^63 characters or findings. Both suppose that the disk
-  answers and memory doesn't run out, and neither sets a limit on the time.
+  check of a name reports nothing if it's declared and known. Which characters a prefix may have is only tested.
+- **Names, settings and what refines what** are checked without removing any other finding.
+- **The verdict.** Once the report is written, the exit code is 0 if it holds no error, and 1 otherwise. With 0,
+  every package document that was found in the container was checked, and there was at least one. None has
+  a cycle or an unreadable spine entry.
+- **Every fault is shown.** Each finding that reaches the report is printed, with or without `-q`. The errors
+  above do reach it. That those in the XML, the version, the sections and the ids do is only tested.
+- **No hangs or crashes.** Checking a book and building the report never panic. Every loop that doesn't wait
+  for the disk comes to an end. Those that do aren't proved, but each just goes through a list or a path's
+  names. This supposes that the disk answers and memory doesn't run out, and sets no limit on the time.
 
 Only tested:
 - What the proofs start from: reading the XML and its positions, finding the container's rootfiles,
-  resolving a URL and telling whether it's remote, dropping a media type's case and parameters, comparing
-  a name with the folder's listing, and passing that function down to the checks. Twenty names that differ
-  in case, escapes, accents or folder are each tried as the only file, and as the only one that's missing.
-- What's printed: that each finding has a whole line to itself and the last line counts them, the messages'
-  words, including the names in a cycle, and the list of links, including that the document shown for an
-  entry is the first along its chain.
+  resolving a URL and telling whether it's remote, and dropping a media type's case and parameters.
+- Looking a file up: asking for the right path, finding other spellings, and telling why it can't be opened.
+  Twenty names that differ in case, escapes, accents or folder are each tried as the only file, and as the
+  only one that's missing.
+- What's printed: each finding's line and column, that it has a whole line to itself, the count in the last
+  line, and the messages' words, including the names in a cycle.
+- The list of links, including that the document shown for an entry is the first along its chain.
 - That the PATHs are those on the command line, and a pending file's place in the report.
 - The rules on DOCTYPEs. Generated ones are compared with the grammar above.
 - The error for words left over in `prefix`, the settings' metas, an itemref's conflicts, what has to refine
