@@ -59,3 +59,57 @@ A book fails, or a fault is held back:
   report shows that as U+FFFD. NOTES.md says this only of control characters.
 - **Some valid books are refused:** those with `properties="dictionary"`, or an entity of their own.
 - **A bare `<` in a value,** as in `a < b`, ends the check of that file, so a missing file goes unreported.
+
+## 2027-01-06, second review, at 02bbea0
+The code hasn't changed since the review above, so its bugs and gaps stand, and aren't repeated. Tried on the
+built program:
+- Files and folders without permission to be read, listed or entered, with `--pending`.
+- 3,000 checks while a file was being swapped for a pipe or a link, or the package was being rewritten. None
+  hung or crashed, and no half-written package passed.
+- 3,000 random faulty books, each written plainly and then with other prefixes, encodings, line ends,
+  character references and CDATA. The links, the faults and the places that they point at all agreed.
+- 130,000 characters in file names, plain and escaped, present and pending, and 15,000 other spellings of them.
+- 50,000 files in one folder with only 16 open files allowed (1 s), and 300 MB of noise as the package (5 s).
+- About 90 books and command lines made by hand: the container, nested elements, remote URLs, odd names for
+  BOOK, and a closed output.
+
+Not tried: a disk that ignores case.
+
+### Bugs, worst first
+Each input is a change to a book that passes, whose package is EPUB/package.opf.
+
+1. **A file that's there under another spelling is called pending if its folder can't be listed.**
+   - Input: an item with `href="audio/1.mp3"`, the file EPUB/Audio/1.mp3, `chmod 000 EPUB/Audio`, and
+     `--pending EPUB/`. Or the file EPUB/audio/1.MP3, and `chmod 100 EPUB/audio`. Permissions have to apply
+     to whoever runs it, which they normally don't for root.
+   - Right: it keeps its error, and exit 1. The ticket and README.md say so of a file that's there under another
+     spelling or can't be read. Either alone does fail: a readable `Audio`, or an `audio` with mode 000.
+   - Seen: `warning: the file EPUB/audio/1.mp3 is pending`, and exit 0.
+2. **A character reference in the XML declaration passes.** Minor, as few tools would write one.
+   - Input: begin the package with `<?xml version="1&#46;0"?>`. The same goes for `encoding="UTF&#45;8"` and
+     `standalone="&#121;es"`.
+   - Right: an error, and exit 1. README.md says that well-formedness is checked, and XML allows no reference
+     there. expat refuses all three.
+   - Seen: `Passed: 0 errors, 0 warnings`, and exit 0.
+
+### For the owner to decide
+README.md and NOTES.md leave these out or allow them, but they could hurt an editor. Each was tried.
+
+A faulty book passes:
+- **A second package goes unchecked if its entry is misspelled,** as `<rootFile …/>` or `<rootfile xmlns="" …/>`
+  beside a sound one. Its fallback cycle isn't reported. An unknown element in `<manifest>` would be an error.
+- **A file that came under a mangled name is pending for good:** `a%20b.mp3` on the disk for `href="a%20b.mp3"`,
+  a name with a space at its end, or `audio\1.mp3` as one name, which a zip from Windows can leave. So is
+  `Işık.mp3` for `ışık.mp3`, or `İzmir.mp3` for `izmir.mp3`, which differ only in case in Turkish.
+- **A remote item's host can be any text,** as in `https://{{host}}/a.mp3` or `https://https://a.org/a.mp3`. The
+  same remote file can also be listed twice, as `https://a.org/a.mp3` and `HTTPS://A.org/x/../a.mp3`.
+- **A second `dcterms:modified` isn't seen if it's inside another entry,** such as a `<dc:creator>` that's closed
+  too late, even if its value isn't a date.
+- **Other broken references:** a `<link href="gone.xhtml">` in the container's `<links>`, and a `handler` in
+  `<bindings>` that names no item. A link to `onix:1.xml` counts as remote, so no file is looked for.
+- **A `<link>` with no `rel`,** and a `<meta name="cover"/>` with no `content`.
+
+A book fails, with a message that could mislead:
+- **`<dc:description><p>A novel.</p></dc:description>` "has no value",** while `A <i>novel</i>.` there passes.
+  The markup is the mistake in both.
+- **A covered file that's removed during the check** can get `doesn't exist` in place of `is pending`.
