@@ -543,6 +543,24 @@ test "a PATH covers its file, whatever characters it has" with scenarios {
   })
 }
 
+test "invisible text between entries is an error that names its first character" with scenarios {
+  with_book(() => {
+    indented = "\u{a0}\u{a0}" + item("a", "application/xhtml+xml")
+    package = spread_package(indented, "\u{3000}<dc:creator>\u{a0}</dc:creator>\n")
+      .replace("</spine>", " &#x200B;&#160;<itemref idref='a'>\u{2060}</itemref>\n</spine>")
+    write_book(package, ["a"])
+    write_file(container_path, container_of([rootfile("EPUB/p.opf"), "\u{feff}"]))
+    expect_errors([
+      "META-INF/container.xml:1:82: error: <rootfiles> can't hold text, but has U+FEFF",
+      "EPUB/p.opf:2:1: error: <metadata> can't hold text, but has U+3000",
+      "EPUB/p.opf:7:2: error: <dc:creator> has no value",
+      "EPUB/p.opf:9:1: error: <manifest> can't hold text, but has U+00A0",
+      "EPUB/p.opf:13:1: error: <spine> can't hold text, but has U+200B",
+      "EPUB/p.opf:15:16: error: <itemref> can't hold text, but has U+2060",
+    ])
+  })
+}
+
 test "what isn't a folder can't be checked" with scenarios {
   with_book(() => {
     write_file("book.epub", "PK")
