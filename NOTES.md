@@ -22,6 +22,7 @@
     resolved link. At one position, they come after all other errors.
 12. Each item or link whose file is pending gets the warning that says so, and no other does. Without
     `--pending`, no file is pending.
+13. No book passes with text between its entries, or with an element inside a value.
 
 ## Other rules
 - A spine entry passes if its chain reaches a content document, whatever else is wrong with the chain.

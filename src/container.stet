@@ -8,6 +8,7 @@ pub const path = "META-INF/container.xml"
 
 const namespace = "urn:oasis:names:tc:opendocument:xmlns:container"
 const package_media_type = "application/oebps-package+xml"
+const textless: List<Text> = ["container", "rootfiles", "rootfile"]
 
 pub data Rootfile { path: Text, at: Position }
 
@@ -32,18 +33,26 @@ fn read_rootfile(element: xml.Element, edit findings: Findings) -> Rootfile? {
 fn entries(document: xml.Document, edit findings: Findings) -> List<Size> {
   claim never panics
   claim every entry in result { entry < document.elements.size }
+  claim layout.text_is_refused(document, namespace, textless, findings)
 
   listed = document.children_named(0, namespace, "rootfiles")
     .flat_map(list => document.children_named(list, namespace, "rootfile"))
   home = "the container's <rootfiles>"
   layout.report_strays(document, namespace, "rootfile", listed, home, edit findings)
-  layout.report_text(document, namespace, ["container", "rootfiles", "rootfile"], edit findings)
+  layout.report_text(document, namespace, textless, edit findings)
   listed
 }
 
 // Returns each package document once. If there are none, an error says why.
 pub fn rootfiles(file: [u8], edit findings: Findings) -> List<Rootfile> {
   claim not result.is_empty() or not findings.has_no_errors()
+
+  // Rule 13: a container that passes has no text between its entries.
+  claim if findings.has_no_errors() {
+    any xml.parse returned some(document) {
+      layout.text_is_refused(document, namespace, textless, findings)
+    }
+  }
 
   document = xml.parse(file, edit findings) else return []
   root = document.elements[0]

@@ -24,10 +24,26 @@ pub fn report_strays(
   }
 }
 
+// Rule 13: an element that has one of `names` holds no text but XML's white space, or is an error.
+pub spec fn text_is_refused(
+  document: Document,
+  namespace: Str,
+  names: [Text],
+  findings: Findings,
+) -> Bool {
+  every element in document.elements {
+    if element.is_one_of(namespace, names) {
+      findings.has_error(element.at)
+        or every byte in element.text.bytes { byte is ' ' | '\t' | '\n' | '\r' }
+    }
+  }
+}
+
 // Reports text in any element that has one of `names`. A tag that has lost its < is still
 // well-formed XML, as text.
 pub fn report_text(document: Document, namespace: Str, names: [Text], edit findings: Findings) {
   claim findings.keeps(old findings)
+  claim text_is_refused(document, namespace, names, findings)
 
   for element in document.elements {
     if element.is_one_of(namespace, names) and not element.text.is_blank() {

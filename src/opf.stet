@@ -91,6 +91,9 @@ pub fn read(path: Str, file: [u8], edit findings: Findings) -> Package? {
   claim if result is some(package) { package.path == path }
   claim result is not none or not findings.has_no_errors()
   claim if result is some(package) { package.overlooks_no_entry(findings) }
+  claim if result is some(package) {
+    layout.text_is_refused(package.document, namespace, textless, findings)
+  }
 
   document = try xml.parse(file, edit findings)
   root = document.elements[0]
