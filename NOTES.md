@@ -85,5 +85,7 @@
   else for its declarations, or else for being malformed.
 - A `--` in any other comment, or a `]]>` in text, is located at the start of that comment or text. Text
   between entries is located at the element that holds it.
+- Text between entries is quoted, unless it's all Unicode spaces and zero-width characters. Then the error
+  names the first that isn't XML's white space, as in `U+00A0`. A value that has only those is blank.
 - In the list of links, a long value that's quoted from an element is cut at 120 bytes, but the reference
   itself is shown whole. Control characters are shown as U+FFFD.

@@ -63,7 +63,8 @@ a link's `href` names that file and it doesn't exist, the error becomes a warnin
 - **DOCTYPE:** at most one in a file, before the root. It can have only a name, and then optionally `[ ]`
   that holds white space, comments and processing instructions.
 - **Package:** the version, the sections and their order, valid and unique ids, and `unique-identifier`.
-  An `<item>`, `<itemref>` or `<reference>` outside its place is an error, and so is text between entries.
+  An `<item>`, `<itemref>` or `<reference>` outside its place is an error, and so is text between entries,
+  here or in the container. Only spaces, tabs and line ends may stand there, so a no-break space can't.
 - **Metadata:** an identifier, a title, a language and one `dcterms:modified`. In collections too: no
   empty values, `refines` and its cycles, and the files that `<link>`s name.
 - **Manifest:** each item's attributes, and that its file is readable, in the book and listed once;

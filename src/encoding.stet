@@ -14,6 +14,9 @@ pub fn is_xml_char(c: Char) -> Bool {
   c is '\t' | '\n' | '\r' | ' '..='\u{fffd}' | '\u{10000}'..='\u{10ffff}'
 }
 
+// Gives U+00A0 for a no-break space.
+pub fn code_point(c: Char) -> Text { "U+{Int(c).hex(4).upper_ascii()}" }
+
 fn Encoding.unit_at(self, bytes: [u8], at: Int) -> u32? {
   u32(try if self == :utf16_be { bytes.be16(at) } else { bytes.le16(at) })
 }
@@ -48,7 +51,7 @@ pub fn decode(file: [u8], edit findings: Findings) -> Decoded {
 
     (c, size) = found else ('\u{fffd}', if encoding == :utf8 { 1 } else { 2 })
     if not is_xml_char(c) and not has_forbidden_char {
-      findings.error(position, "XML forbids the character U+{Int(c).hex(4).upper_ascii()}")
+      findings.error(position, "XML forbids the character {code_point(c)}")
       has_forbidden_char = true
     }
 

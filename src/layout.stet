@@ -1,6 +1,9 @@
 // The checks look for entries directly inside their sections. These report what they'd pass over.
+import ./encoding
 import ./findings { Findings, excerpt }
 import ./xml { Document }
+
+const white_space = ascii_set(" \t\n\r")
 
 // Reports each element called `name` that isn't one of `entries`. `home` says where those are.
 pub fn report_strays(
@@ -46,9 +49,16 @@ pub fn report_text(document: Document, namespace: Str, names: [Text], edit findi
   claim text_is_refused(document, namespace, names, findings)
 
   for element in document.elements {
-    if element.is_one_of(namespace, names) and not element.text.is_blank() {
-      text = excerpt(element.text.words().list().join(" "))
-      findings.error(element.at, "<{element.tag}> can't hold text, but has \"{text}\"")
+    if not element.is_one_of(namespace, names) { continue }
+    first = element.text.trim_start_chars(white_space).chars.first() else continue
+
+    // Quoting text that can't be seen would give the editor nothing to search for.
+    shown = if element.text.is_blank() {
+      encoding.code_point(first)
+    } else {
+      "\"{excerpt(element.text.words().list().join(" "))}\""
     }
+
+    findings.error(element.at, "<{element.tag}> can't hold text, but has {shown}")
   }
 }

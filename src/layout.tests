@@ -45,3 +45,8 @@ test "each character that looks blank is refused in each place, however it's wri
     }
   }
 }
+
+test "a form feed isn't white space in XML" {
+  expect messages_about("\u{c}", "spine")
+    == ["<spine> can't hold text, but has U+000C", "XML forbids the character U+000C"]
+}
