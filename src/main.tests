@@ -561,6 +561,40 @@ test "invisible text between entries is an error that names its first character"
   })
 }
 
+test "markup in a value is an error that names its first element" with scenarios {
+  with_book(() => {
+    entries = """
+      <dc:description><p>A novel.</p><br/></dc:description>
+      <dc:rights>Some <i>rights</i>.</dc:rights>
+      <meta property="dcterms:description"><h:b xmlns:h="http://www.w3.org/1999/xhtml">B</h:b></meta>
+      """
+    write_book(package_with(metadata: entries, spine: "<itemref idref='gone'/>\nx"), [])
+    expect_errors([
+      "EPUB/p.opf:3:1: error: <dc:description> can hold only text, but has <p>",
+      "EPUB/p.opf:4:1: error: <dc:rights> can hold only text, but has <i>",
+      "EPUB/p.opf:5:1: error: <meta> can hold only text, but has <h:b>",
+      `EPUB/p.opf:8:12: error: <spine> can't hold text, but has "x"`,
+      `EPUB/p.opf:9:10: error: idref "gone" names no manifest item`,
+    ])
+  })
+}
+
+test "an entry that's closed too late is an error, and hides no other" with scenarios {
+  with_book(() => {
+    creator = """
+      <dc:creator>Ann Lee
+      <meta property="dcterms:modified">yesterday</meta>
+      <meta property="dcterms:description" refines="#gone">v</meta>
+      </dc:creator>
+      """
+    write_book(package_with(metadata: creator), [])
+    expect_errors([
+      "EPUB/p.opf:3:1: error: <dc:creator> can hold only text, but has <meta>",
+      `EPUB/p.opf:5:38: error: refines "#gone" names no element`,
+    ])
+  })
+}
+
 test "what isn't a folder can't be checked" with scenarios {
   with_book(() => {
     write_file("book.epub", "PK")
