@@ -101,6 +101,9 @@ fn check_contents(
     identical(checked, package) and findings.keeps(found)
   }
 
+  // Rule 13: an element inside a value is an error.
+  claim metadata.markup_is_refused(package, findings)
+
   metadata.check(package, edit links, edit findings)
   items = manifest.read(package, absence_of, edit findings)
   chains = fallbacks.follow(package, items, edit links, edit findings)

@@ -23,6 +23,17 @@ pub fn property_of(element: Element) -> Text? {
   if element.is_named(opf.namespace, "meta") { element.attribute("property")?.value } else { none }
 }
 
+// Rule 13: a Dublin Core element, or any <meta> but EPUB 2's, holds no element, or is an error.
+pub spec fn markup_is_refused(package: Package, findings: Findings) -> Bool {
+  every element in package.document.elements {
+    if element.namespace[..] == dublin_core
+        or (element.is_named(opf.namespace, "meta")
+          and (element.attributes.has("property") or not element.attributes.has("name"))) {
+      element.children.is_empty() or findings.has_error(element.at)
+    }
+  }
+}
+
 fn check_entry(element: Element, edit findings: Findings) {
   if element.is_named(opf.namespace, "meta") {
     if is_legacy_meta(element) { return }
@@ -125,6 +136,7 @@ pub fn check(package: Package, edit links: Links, edit findings: Findings) {
   claim never panics
   claim findings.keeps(old findings)
   claim identifier_is_checked(package, findings)
+  claim markup_is_refused(package, findings)
 
   // Collections have metadata too, and can nest.
   for element in package.document.elements { check_entry(element, edit findings) }

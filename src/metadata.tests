@@ -108,3 +108,31 @@ test "an entry needs its value and property wherever it is" {
   )
   expect messages_about(entry, each(Home.all)) == [message]
 }
+
+// What a value can be made of. `tag` is there if it's an element.
+table Piece   | source: Str                    | is_text: Bool | tag: Str? {
+  word        | "a"                            | true          | none
+  space       | " "                            | false         | none
+  escaped     | "&lt;p&gt;"                    | true          | none
+  cdata       | "<![CDATA[<p>a</p>]]>"         | true          | none
+  comment     | "<!-- <p> -->"                 | false         | none
+  instruction | "<?note <p>?>"                 | false         | none
+  empty       | "<br/>"                        | false         | "br"
+  nested      | "<p><i>a</i></p>"              | false         | "p"
+  prefixed    | "<h:b xmlns:h='urn:h'>a</h:b>" | false         | "h:b"
+  entry       | "<dc:subject>a</dc:subject>"   | false         | "dc:subject"
+}
+
+test "a value passes just if it has text and no element" (pieces: List<Piece>, home: Home) {
+  (tag, rest) = each(("dc:rights", ""), ("meta", "property='file-as'"))
+  expected: List<Text> = if pieces.filter_map(piece => piece.tag).first() is some(inner) {
+    ["error: <{tag}> can hold only text, but has <{inner}>"]
+  } else if pieces.any(piece => piece.is_text) {
+    []
+  } else {
+    ["error: <{tag}> has no value"]
+  }
+
+  value = pieces.map(piece => piece.source).join("")
+  expect messages_about("<{tag} {rest}>{value}</{tag}>", home) == expected
+}
