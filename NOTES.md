@@ -45,6 +45,9 @@
   `urn:…` or `mailto:…`. A drive's path (`C:/…`) is an error anywhere, as is `http:` or `https:` with no host.
 - `refines` is a URL: `#id` and `package.opf#id` name an element, and anything else has to be a file in
   the manifest. The fragment of a URL into another file isn't checked.
+- A Dublin Core element needs a value, as does any `<meta>` but EPUB 2's, which has a `name` and no `property`.
+  If one holds an element, it gets one error at its `<`, which names the first, in place of "has no value".
+  Its own text, and the elements inside it, are checked all the same.
 - An unknown attribute with no prefix is an error on `<item>`, `<itemref>`, `<link>` and EPUB 3's `<meta>`.
 - A remote item that isn't audio, video or a font is an error at its `href`, unless an `<item>` that's
   directly in the same package's manifest has `scripted` among its `properties`, whatever else is wrong
@@ -64,7 +67,7 @@
 - The settings are `rendition:layout`, `orientation`, `spread` and `flow`. A setting's meta gets an error for
   each of these, in order: having `refines`, even a broken one; repeating an earlier meta in the same
   metadata, where neither has `refines`; and a trimmed value that the setting doesn't have. A blank value
-  gets only "has no value". A meta's metadata is the nearest `<metadata>` around it, if there is one.
+  isn't compared. A meta's metadata is the nearest `<metadata>` around it, if there is one.
 - An itemref may differ from the book's setting. But a word that gives another value for a setting, or
   another page side, than an earlier word did conflicts with the first such word. An unknown word gives no
   value. Errors at one attribute follow its words' order.

@@ -66,7 +66,8 @@ a link's `href` names that file and it doesn't exist, the error becomes a warnin
   An `<item>`, `<itemref>` or `<reference>` outside its place is an error, and so is text between entries,
   here or in the container. Only spaces, tabs and line ends may stand there, so a no-break space can't.
 - **Metadata:** an identifier, a title, a language and one `dcterms:modified`. In collections too: no
-  empty values, `refines` and its cycles, and the files that `<link>`s name.
+  empty values, no element inside a value (write `&lt;p&gt;`, or use CDATA), `refines` and its cycles, and
+  the files that `<link>`s name.
 - **Manifest:** each item's attributes, and that its file is readable, in the book and listed once;
   `fallback` and its cycles; `media-overlay`; the `nav` and `cover-image` items. A remote item that isn't
   audio, video or a font is an error, or just a warning if some item is marked `scripted`.
@@ -161,7 +162,7 @@ Only tested:
   models. Every listed name, and names that are nearly one, are tried on each kind of element.
 - That a sound reference gets no error, and that a scripted item makes a remote image just a warning.
   Generated books are compared with a plain model.
-- Every other check above. To see that none of their faults hides another, 55 faults are tried alone, in
+- Every other check above. To see that none of their faults hides another, 56 faults are tried alone, in
   every pair, all at once and in random mixes.
 - Speed: a chain of 100,000 links takes about half a second.
 

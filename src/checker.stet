@@ -108,7 +108,7 @@ fn check_contents(
   items = manifest.read(package, absence_of, edit findings)
   chains = fallbacks.follow(package, items, edit links, edit findings)
   spine.check(package, items, chains, edit links, edit findings)
-  _ = refinements.follow(package, items, edit links, edit findings)
+  refined = refinements.follow(package, items, edit links, edit findings)
   roles.check(package, items, edit links, edit findings)
   hrefs.check(package, items, absence_of, edit links, edit findings)
 
@@ -124,6 +124,8 @@ fn check_contents(
   prove roles.are_checked(package, items, findings)
   prove spine.entries_are_checked(package, items, chains, findings)
   prove fallbacks.cycles_are_rejected(package, items, chains, findings)
+  prove refinements.cycles_are_rejected(package, refined, findings)
+  prove metadata.markup_is_refused(package, findings)
 }
 
 // `absence_of` says why a path isn't a readable file in the book, or returns none if it is one.

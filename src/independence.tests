@@ -20,6 +20,8 @@ const catalog = """
     1: error: <dc:title> has no value
   <meta property='dcterms:modified'>2024[-02-29T12:00:00Z|]</meta>
     1: error: dcterms:modified is "2024", but has to be a time such as 2024-02-29T12:00:00Z
+  <dc:rights>[Some|<i>Some</i>]</dc:rights>
+    1: error: <dc:rights> can hold only text, but has <i>
   <dc:creator>Tom [&amp;|&] Jo</dc:creator>
     17: error: a & has to be written as &amp;
   <dc:source>[a|\u{1}]</dc:source>
@@ -81,7 +83,7 @@ const catalog = """
   <item media-overlay='[smil|x]' id='i' href='i' media-type='application/xhtml+xml'/>
     7: error: media-overlay "x" names no manifest item
   <item id='smil' href='[smil|nav]' media-type='application/smil+xml'/>
-    1: error: EPUB/nav is already listed at 28:11
+    1: error: EPUB/nav is already listed at 29:11
   <item [xml:|]lang='en' id='ncx' href='ncx' media-type='application/x-dtbncx+xml'/>
     7: error: <item> has no attribute called lang
   <item href='j[|#top]' id='j' media-type='image/svg+xml'/>

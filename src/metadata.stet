@@ -34,7 +34,7 @@ pub spec fn markup_is_refused(package: Package, findings: Findings) -> Bool {
   }
 }
 
-fn check_entry(element: Element, edit findings: Findings) {
+fn check_entry(package: Package, element: Element, edit findings: Findings) {
   if element.is_named(opf.namespace, "meta") {
     if is_legacy_meta(element) { return }
     attributes.allow_only(element, ["property", "refines", "id", "scheme", "dir"], edit findings)
@@ -43,7 +43,12 @@ fn check_entry(element: Element, edit findings: Findings) {
     return
   }
 
-  if element.text.is_blank() { findings.error(element.at, "<{element.tag}> has no value") }
+  if element.children.first() is some(child) {
+    inner = package.element(child).tag
+    findings.error(element.at, "<{element.tag}> can hold only text, but has <{inner}>")
+  } else if element.text.is_blank() {
+    findings.error(element.at, "<{element.tag}> has no value")
+  }
 }
 
 // One that refines something is the date of that thing, and not of the book.
@@ -139,7 +144,7 @@ pub fn check(package: Package, edit links: Links, edit findings: Findings) {
   claim markup_is_refused(package, findings)
 
   // Collections have metadata too, and can nest.
-  for element in package.document.elements { check_entry(element, edit findings) }
+  for element in package.document.elements { check_entry(package, element, edit findings) }
 
   section_at = package.element(package.sections("metadata").first() else return).at
   entries = package.children_of("metadata")

@@ -136,3 +136,18 @@ test "a value passes just if it has text and no element" (pieces: List<Piece>, h
   value = pieces.map(piece => piece.source).join("")
   expect messages_about("<{tag} {rest}>{value}</{tag}>", home) == expected
 }
+
+test "a value that holds an element still has its own text checked" {
+  expect faults(package_with(metadata: """
+    <meta property="rendition:layout">fixed<br/></meta>
+    <meta property="rendition:flow"><b>auto</b></meta>
+    <meta name="a" property="file-as">v<br/></meta>
+    """))
+    == [
+      "3:1: error: <meta> can hold only text, but has <br>",
+      `3:1: error: rendition:layout is "fixed", but has to be reflowable or pre-paginated`,
+      "4:1: error: <meta> can hold only text, but has <b>",
+      "5:1: error: <meta> can hold only text, but has <br>",
+      "5:7: error: <meta> has no attribute called name",
+    ]
+}

@@ -78,7 +78,7 @@ fn metadata_around(package: Package) -> List<Size?> {
 fn check_value(meta: Element, setting: Setting, edit findings: Findings) {
   value = meta.text.trim()
 
-  // A blank one is reported as having no value.
+  // A blank one is reported as having no value, or as holding an element.
   if not meta.text.is_blank() and not setting.values.has(value) {
     findings.error(
       meta.at,
