@@ -595,6 +595,28 @@ test "an entry that's closed too late is an error, and hides no other" with scen
   })
 }
 
+test "a misspelled rootfile is an error, and its package isn't checked" with scenarios {
+  with_book(() => {
+    second = rootfile("EPUB/b.opf")
+    container = container_of([
+      rootfile("EPUB/package.opf"),
+      second.replace("rootfile", "rootFile"),
+      second.replace("rootfile", "rootfile xmlns=''"),
+    ])
+    outside = "\n{second.replace("rootfile", "Rootfile")}\n{second}</container>"
+    write_file(container_path, container.replace("</container>", outside))
+    write_file(package_path, package_with(spine: "<itemref idref='gone'/>"))
+    write_file("book/EPUB/b.opf", package_with(manifest: item("a", "text/css", "a")))
+    expect_errors([
+      "META-INF/container.xml:3:1: error: <rootFile> doesn't belong in <rootfiles>",
+      "META-INF/container.xml:4:1: error: <rootfile> doesn't belong in <rootfiles>",
+      "META-INF/container.xml:6:1: error: <Rootfile> doesn't belong in <container>",
+      "META-INF/container.xml:7:1: error: <rootfile> has to be directly inside the container's <rootfiles>",
+      `EPUB/package.opf:7:10: error: idref "gone" names no manifest item`,
+    ])
+  })
+}
+
 test "what isn't a folder can't be checked" with scenarios {
   with_book(() => {
     write_file("book.epub", "PK")
