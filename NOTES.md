@@ -23,6 +23,7 @@
 12. Each item or link whose file is pending gets the warning that says so, and no other does. Without
     `--pending`, no file is pending.
 13. No book passes with text between its entries, or with an element inside a value.
+14. No book passes with a misspelled entry among its rootfiles.
 
 ## Other rules
 - A spine entry passes if its chain reaches a content document, whatever else is wrong with the chain.

@@ -29,11 +29,38 @@ fn read_rootfile(element: xml.Element, edit findings: Findings) -> Rootfile? {
   none
 }
 
+// What's directly in an element called `parent` has one of `names`, is in another vocabulary's
+// namespace, or is an error.
+spec fn holds_only(document: xml.Document, parent: Str, names: [Text], findings: Findings) -> Bool {
+  every element in document.elements {
+    if element.is_named(namespace, parent) {
+      every index in element.children {
+        child = document.elements[index]
+        child.is_one_of(namespace, names)
+          or (child.namespace[..] != namespace and child.namespace[..] != "")
+          or findings.has_error(child.at)
+      }
+    }
+  }
+}
+
+// Rule 14: whatever could be meant as a <rootfile> is one of those `listed`, or is an error.
+spec fn overlooks_no_entry(document: xml.Document, listed: [Size], findings: Findings) -> Bool {
+  holds_only(document, "container", ["rootfiles", "links", "rootfile"], findings)
+    and holds_only(document, "rootfiles", ["rootfile"], findings)
+    and every index, element in document.elements {
+      if element.is_named(namespace, "rootfile") {
+        listed.has(index) or findings.has_error(element.at)
+      }
+    }
+}
+
 // Returns the <rootfile>s that are in their place, and reports any others.
 fn entries(document: xml.Document, edit findings: Findings) -> List<Size> {
   claim never panics
   claim every entry in result { entry < document.elements.size }
   claim layout.text_is_refused(document, namespace, textless, findings)
+  claim overlooks_no_entry(document, result, findings)
 
   listed = document.children_named(0, namespace, "rootfiles")
     .flat_map(list => document.children_named(list, namespace, "rootfile"))
@@ -47,10 +74,12 @@ fn entries(document: xml.Document, edit findings: Findings) -> List<Size> {
 pub fn rootfiles(file: [u8], edit findings: Findings) -> List<Rootfile> {
   claim not result.is_empty() or not findings.has_no_errors()
 
-  // Rule 13: a container that passes has no text between its entries.
+  // Rules 13 and 14: a container that passes has no text between its entries, and none is
+  // misspelled.
   claim if findings.has_no_errors() {
     any xml.parse returned some(document) {
       layout.text_is_refused(document, namespace, textless, findings)
+        and any entries returned listed { overlooks_no_entry(document, listed, findings) }
     }
   }
 

@@ -1,7 +1,13 @@
 import ./samples { container_of, rootfile }
 
 // The ways that a <rootfile> can be written, of which only the first is right.
-type Form = closed | around_the_rest | without_bracket
+type Form =
+  | closed
+  | around_the_rest
+  | without_bracket
+  | misspelled
+  | in_no_namespace
+  | in_misspelled_list
 
 test "every rootfile is found, or else there's an error" (forms: [Form; 3]) {
   var written = List<Text>(), end_tags = List<Text>()
@@ -11,6 +17,9 @@ test "every rootfile is found, or else there's an error" (forms: [Form; 3]) {
       :closed => tag
       :around_the_rest => tag.replace("/>", ">")
       :without_bracket => tag.replace("<", "")
+      :misspelled => tag.replace("rootfile", "rootFile")
+      :in_no_namespace => tag.replace("rootfile", "rootfile xmlns=''")
+      :in_misspelled_list => "</rootfiles><rootFiles xmlns=''>{tag}</rootFiles><rootfiles>"
     })
 
     if form == :around_the_rest { end_tags.push("</rootfile>") }
