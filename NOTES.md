@@ -77,6 +77,9 @@
   `dc:source`; and a `collection-type`, a `belongs-to-collection` meta. A `refines` that names neither an
   element nor a file in the manifest gets only the error for that.
 - Every rootfile in the container is checked. If none can be found, the checker doesn't guess at one.
+  The package of a misspelled or misplaced rootfile isn't checked, and a misplaced one gets just one error.
+  An element directly inside a `<rootfile>` counts as a misspelled one if it has a `full-path`, and isn't
+  in another namespace.
 - Paths in the report start at the book's folder. Lines and columns count from 1, in characters.
 - Only a file's first invalid byte and first forbidden character are reported.
 - In a DOCTYPE's brackets, a comment that contains `--`, or a `<?…?>` whose name is missing, invalid or

@@ -57,7 +57,9 @@ a link's `href` names that file and it doesn't exist, the error becomes a warnin
   since a spine entry needs a document that exists.
 
 ## What it checks
-- **Container:** META-INF/container.xml leads to each package document.
+- **Container:** META-INF/container.xml leads to each package document. `<container>` may directly hold only
+  `<rootfiles>` and `<links>`, and `<rootfiles>` only `<rootfile>`. An element in another namespace is
+  allowed too, but one in no namespace isn't.
 - **XML:** well-formedness, in UTF-8 or UTF-16. It reads on past slips such as a bare `&`, but a
   mistake in a tag or in the nesting ends the check of that file.
 - **DOCTYPE:** at most one in a file, before the root. It can have only a name, and then optionally `[ ]`

@@ -29,16 +29,21 @@ fn read_rootfile(element: xml.Element, edit findings: Findings) -> Rootfile? {
   none
 }
 
-// What's directly in an element called `parent` has one of `names`, is in another vocabulary's
-// namespace, or is an error.
-spec fn holds_only(document: xml.Document, parent: Str, names: [Text], findings: Findings) -> Bool {
-  every element in document.elements {
-    if element.is_named(namespace, parent) {
-      every index in element.children {
-        child = document.elements[index]
-        child.is_one_of(namespace, names)
-          or (child.namespace[..] != namespace and child.namespace[..] != "")
-          or findings.has_error(child.at)
+// Whether `child` is where an entry, or the list of them, could have been meant.
+spec fn could_be_entry(child: xml.Element, parent: xml.Element) -> Bool {
+  (child.namespace[..] == namespace or child.namespace[..] == "")
+    and (parent.is_named(namespace, "rootfiles")
+      or (parent.is_named(namespace, "rootfile") and child.attributes.has("full-path"))
+      or (parent.is_named(namespace, "container")
+        and not child.is_one_of(namespace, ["rootfiles", "links"])))
+}
+
+spec fn misspellings_are_refused(document: xml.Document, findings: Findings) -> Bool {
+  every parent in document.elements {
+    every index in parent.children {
+      child = document.elements[index]
+      if could_be_entry(child, parent) {
+        child.is_named(namespace, "rootfile") or findings.has_error(child.at)
       }
     }
   }
@@ -46,16 +51,43 @@ spec fn holds_only(document: xml.Document, parent: Str, names: [Text], findings:
 
 // Rule 14: whatever could be meant as a <rootfile> is one of those `listed`, or is an error.
 spec fn overlooks_no_entry(document: xml.Document, listed: [Size], findings: Findings) -> Bool {
-  holds_only(document, "container", ["rootfiles", "links", "rootfile"], findings)
-    and holds_only(document, "rootfiles", ["rootfile"], findings)
-    and every index, element in document.elements {
-      if element.is_named(namespace, "rootfile") {
-        listed.has(index) or findings.has_error(element.at)
-      }
+  misspellings_are_refused(document, findings) and every index, element in document.elements {
+    if element.is_named(namespace, "rootfile") {
+      listed.has(index) or findings.has_error(element.at)
     }
+  }
 }
 
-// Returns the <rootfile>s that are in their place, and reports any others.
+// Whether the container's element `parent` may directly hold `child`.
+fn may_hold(parent: Str, child: xml.Element) -> Bool {
+  is_extension = not child.namespace.is_empty() and child.namespace[..] != namespace
+
+  // A <rootfile> that's out of place gets another error, as a stray.
+  if is_extension or child.is_named(namespace, "rootfile") { return true }
+  match parent {
+    "container" => child.is_one_of(namespace, ["rootfiles", "links"])
+    "rootfiles" => false
+    // One that's closed too late swallows the entries after it.
+    "rootfile" => not child.attributes.has("full-path")
+    else => true
+  }
+}
+
+fn report_misspellings(document: xml.Document, edit findings: Findings) {
+  claim findings.keeps(old findings) and misspellings_are_refused(document, findings)
+
+  for parent in document.elements {
+    if parent.namespace[..] != namespace { continue }
+    for index in parent.children {
+      child = document.elements[index]
+      if not may_hold(parent.name, child) {
+        findings.error(child.at, "<{child.tag}> doesn't belong in <{parent.name}>")
+      }
+    }
+  }
+}
+
+// Returns the <rootfile>s that are in their place, and reports any others, and any misspelled.
 fn entries(document: xml.Document, edit findings: Findings) -> List<Size> {
   claim never panics
   claim every entry in result { entry < document.elements.size }
@@ -66,6 +98,7 @@ fn entries(document: xml.Document, edit findings: Findings) -> List<Size> {
     .flat_map(list => document.children_named(list, namespace, "rootfile"))
   home = "the container's <rootfiles>"
   layout.report_strays(document, namespace, "rootfile", listed, home, edit findings)
+  report_misspellings(document, edit findings)
   layout.report_text(document, namespace, textless, edit findings)
   listed
 }

@@ -241,9 +241,8 @@ fn declared_prefix(attribute: Str) -> Str? {
 
 fn Reader.namespace_of(edit self, prefix: Str, at: Position) -> Frozen<Text> {
   if @namespaces.get(prefix) is some(bindings) and bindings.last() is some(bound) { return bound }
-  if prefix is not "" | "xml" | "xmlns" {
-    @findings.error(at, "the prefix {prefix}: isn't declared")
-  }
+  if prefix == "xml" { return Frozen.of("http://www.w3.org/XML/1998/namespace") }
+  if prefix is not "" | "xmlns" { @findings.error(at, "the prefix {prefix}: isn't declared") }
 
   Frozen.of("")
 }
