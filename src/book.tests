@@ -67,3 +67,22 @@ test "a file that came in a second spelling of its folder isn't pending" {
   expect book.absence("TEXT/One.xhtml") == :spelled("text/One.xhtml")
   expect book.absence("text/three.xhtml") == :pending
 }
+
+fn expect_missing_though_covered(path: Str) {
+  var plain = Book.open("book"), waiting = Book.open("book", PendingPaths([concat(["EPUB/"])]))
+  expect plain.absence(path) == :missing and waiting.absence(path) == :missing
+}
+
+test "a file behind a link that's spelled another way isn't pending" {
+  Fs.files["book/r/1.mp3"] = []
+  io.make_folders("book/EPUB")
+  file_details.make_symlink("../r", "book/EPUB/Audio")
+  expect_missing_though_covered("EPUB/audio/1.mp3")
+}
+
+test "a file that's spelled another way in a folder that can't be listed isn't pending" {
+  (folder, name, mode) = each(("Audio", "1.mp3", 0), ("audio", "1.MP3", 0o100))
+  Fs.files["book/EPUB/{folder}/{name}"] = []
+  file_details.chmod("book/EPUB/{folder}", mode)
+  expect_missing_though_covered("EPUB/audio/1.mp3")
+}

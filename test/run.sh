@@ -44,6 +44,14 @@ mv out without_pending
 expect_exit 1 "$PROGRAM" --pending EPUB/ book
 diff without_pending out
 
+# Nor is a file behind a link that's spelled another way.
+mkdir book/r
+: > book/r/1.csv
+ln -s ../r book/EPUB/Data
+sed "s|tides.csv|data/1.csv|" "$example/EPUB/package.opf" > book/EPUB/package.opf
+expect_exit 1 "$PROGRAM" --pending EPUB/ book
+expect_text out "error: the file EPUB/data/1.csv doesn't exist"
+
 # In an argument, U+10FE80 is how the byte 0x80 is held, but a PATH that has one isn't the other.
 odd_name=$(printf '\364\217\272\200')
 shown_name=$(printf '\357\277\275')
