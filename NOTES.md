@@ -24,6 +24,7 @@
     `--pending`, no file is pending.
 13. No book passes with text between its entries, or with an element inside a value.
 14. No book passes with a misspelled entry among its rootfiles.
+15. A file is called pending only if it's known to be absent under every spelling of its path.
 
 ## Other rules
 - A spine entry passes if its chain reaches a content document, whatever else is wrong with the chain.

@@ -103,6 +103,11 @@ fn Book.actual_spelling(edit self, path: Str) -> Text? {
 
 // Where there's both an audio and an Audio, `actual_spelling` looks in one, and this in each.
 fn Book.has_any_spelling(edit self, path: Str) -> Bool {
+  // Rule 15: it never says no if there was a folder that it couldn't see into.
+  claim if not result {
+    every io.Folder.list_names failed error { error.reason is :not_folder }
+  }
+
   var spellings: List<Text> = [""]
   for name in system.decode_file_name(path.bytes).split('/') {
     var below = List<Text>()

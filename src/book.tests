@@ -86,3 +86,58 @@ test "a file that's spelled another way in a folder that can't be listed isn't p
   file_details.chmod("book/EPUB/{folder}", mode)
   expect_missing_though_covered("EPUB/audio/1.mp3")
 }
+
+// What can stand where a path has a folder. One with a mode is a folder.
+table Kind    | mode: Int? | hides: Bool {
+  folder      | 0o755      | false
+  nothing     | none       | false
+  file        | none       | false
+  link        | none       | true
+  broken_link | none       | true
+  locked      | 0o000      | true
+  unlisted    | 0o300      | true
+}
+
+fn Kind.make(self, at: Path, fill: fn() fails io.Error) {
+  match self {
+    :file => io.save(at, "")
+    :link => file_details.make_symlink(".", at)
+    :broken_link => file_details.make_symlink("gone", at)
+    else => if @mode is some(mode) {
+      io.make_folders(at)
+      fill()
+      file_details.chmod(at, mode)
+    }
+  }
+}
+
+// What stands at b or B, and at a or A, on the way to a/b/c.
+data Inner { kind: Kind, has_capital_c: Bool }
+data Outer { kind: Kind, inner: [Inner; 2] }
+
+test "a file is pending just if every spelling of its path is seen to lack it" (tree: [Outer; 2]) {
+  Kind.locked.make("book/elsewhere", () => {})
+  for first, outer in tree {
+    above: Path = "book/{["a", "A"][first]}"
+    outer.kind.make(
+      above,
+      () => for second, inner in outer.inner {
+        below: Path = "{above}/{["b", "B"][second]}"
+        inner.kind.make(
+          below,
+          () => io.save("{below}/{if inner.has_capital_c { "C" } else { "d" }}", ""),
+        )
+      },
+    )
+  }
+
+  may_be_there = tree.any(
+    outer => outer.kind.hides
+      or (outer.kind == :folder
+        and outer.inner.any(
+          inner => inner.kind.hides or (inner.kind == :folder and inner.has_capital_c)
+        ))
+  )
+  var plain = Book.open("book"), waiting = Book.open("book", PendingPaths([concat(["a/"])]))
+  expect waiting.absence("a/b/c") == if may_be_there { plain.absence("a/b/c") } else { :pending }
+}
