@@ -38,6 +38,7 @@
 - A missing container or rootfile is an error even if a `--pending` PATH covers it.
 - A file can be pending though a folder above it is spelled another way, or is a file. It can't if it's there
   under any other spelling of its path, as `Audio/2.mp3` is for `audio/2.mp3` even when both folders exist.
+  Nor can it if a folder on its path, under any spelling, is a symbolic link or can't be listed.
 - An empty PATH covers nothing, and nor does `/`. One that looks like an option is written `--pending=-a.jpg`.
   A control character in a PATH is written as itself, and not as the U+FFFD that the report shows.
 - Media types are compared without their case and parameters. `text/html` isn't a content document.

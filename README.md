@@ -52,6 +52,8 @@ a link's `href` names that file and it doesn't exist, the error becomes a warnin
 - A PATH that covers nothing, or only files that have arrived, changes nothing.
 - A file keeps its error if it's there under another spelling, is a folder, is reached by a symbolic link,
   isn't a regular file or can't be read.
+- A file isn't pending if a folder on its path, under any spelling, is a symbolic link or can't be listed,
+  whatever that folder holds. The checker can't see into it, so the file keeps its error.
 - A pending item's attributes are still checked, and the list of links marks it `unavailable`.
 - **A pending chapter still fails the book if it's in the spine,** unless a fallback can be shown in its place,
   since a spine entry needs a document that exists.

@@ -73,22 +73,23 @@ fn path_in(folder: Str, name: Str) -> Text {
   if folder.is_empty() { name } else { "{folder}/{name}" }
 }
 
-// Returns none if the folder can't be listed. Opening a file in it then tells what's wrong.
-fn Book.listing(edit self, folder: Str) -> edit Listing? {
+// Fails if the folder can't be listed, as when it's a link.
+fn Book.listing(edit self, folder: Str) -> edit Listing fails io.Error {
   if not @listings.has(folder) {
-    names = @folder.list_names(folder) catch _ { return none }
+    names = @folder.list_names(folder)
     by_loose_key = names.group_by(name => loose_key(name))
     @listings[folder] = Listing { names: Set.of(names), by_loose_key }
   }
 
-  @listings.get(folder)
+  @listings[folder]
 }
 
 // Returns how the disk spells `path`, or none if it lists nothing like it.
 fn Book.actual_spelling(edit self, path: Str) -> Text? {
   var actual = ""
   for name in path.split('/') {
-    listing = try @listing(actual)
+    // If it can't be listed, opening the file tells whether it's there.
+    listing = @listing(actual) catch _ { return none }
     found: Text = if listing.names.has(name) {
       name
     } else {
@@ -102,7 +103,7 @@ fn Book.actual_spelling(edit self, path: Str) -> Text? {
 }
 
 // Where there's both an audio and an Audio, `actual_spelling` looks in one, and this in each.
-fn Book.has_any_spelling(edit self, path: Str) -> Bool {
+fn Book.may_have_any_spelling(edit self, path: Str) -> Bool {
   // Rule 15: it never says no if there was a folder that it couldn't see into.
   claim if not result {
     every io.Folder.list_names failed error { error.reason is :not_folder }
@@ -112,7 +113,12 @@ fn Book.has_any_spelling(edit self, path: Str) -> Bool {
   for name in system.decode_file_name(path.bytes).split('/') {
     var below = List<Text>()
     for folder in spellings {
-      listing = @listing(folder) else continue
+      listing = @listing(folder) catch e {
+        // A file holds nothing, but a link or a folder that can't be listed could hold anything.
+        if e.reason is :not_folder { continue }
+        return true
+      }
+
       alike = listing.by_loose_key.get(loose_key(name)) else continue
       for found in alike { below.push(path_in(folder, found)) }
     }
@@ -154,11 +160,12 @@ pub fn Book.read(edit self, path: Str) -> List<u8> {
 pub fn Book.absence(edit self, path: Str) -> Absence? {
   claim if result is none { Book.open_file(_, path) returned _ }
 
-  // Rule 12: a file is pending just if a PATH covers it, and it isn't there in any form.
+  // Rule 12: a file is pending just if a PATH covers it, and it's known not to be there in any
+  // form.
   claim (result is some(:pending))
     == (@pending.has_one_covering(path)
       and Book.open_file(_, path) failed :missing
-      and Book.has_any_spelling(_, path) returned false)
+      and Book.may_have_any_spelling(_, path) returned false)
 
   // The harm: a file that nobody said to wait for never gets another answer than the disk's.
   claim if result is some(absence) and not (old @pending).has_one_covering(path) {
@@ -166,7 +173,7 @@ pub fn Book.absence(edit self, path: Str) -> Absence? {
   }
 
   _ = @open_file(path) catch absence {
-    is_pending = absence is :missing and @pending.covers(path) and not @has_any_spelling(path)
+    is_pending = absence is :missing and @pending.covers(path) and not @may_have_any_spelling(path)
     return if is_pending { :pending } else { absence }
   }
 
