@@ -617,6 +617,21 @@ test "a misspelled rootfile is an error, and its package isn't checked" with sce
   })
 }
 
+test "a reference in the XML declaration makes its value wrong" with scenarios {
+  with_book(() => {
+    container = container_of([rootfile("EPUB/package.opf")])
+    write_file(container_path, "<?xml version='1&#46;0'?>\n{container}")
+    declaration = `<?xml version="1.0" encoding="UTF&#45;8" standalone="&#121;es"?>`
+    write_file(package_path, "{declaration}\n{package_with(spine: "<itemref idref='gone'/>")}")
+    expect_errors([
+      `META-INF/container.xml:1:1: error: the XML declaration has to say version="1.0"`,
+      `EPUB/package.opf:1:21: error: the encoding is declared as "UTF&#45;8", but the file is read as UTF-8: EPUB allows UTF-8, or UTF-16 with a byte order mark`,
+      "EPUB/package.opf:1:42: error: standalone has to be yes or no in the XML declaration",
+      `EPUB/package.opf:8:10: error: idref "gone" names no manifest item`,
+    ])
+  })
+}
+
 test "what isn't a folder can't be checked" with scenarios {
   with_book(() => {
     write_file("book.epub", "PK")
