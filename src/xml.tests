@@ -155,6 +155,29 @@ test "a mistyped declaration, instruction or prefix is reported" {
     ]
 }
 
+// A way to write one character in quotes.
+type Spelling = itself | decimal | hexadecimal
+
+// XML's grammar gives a declaration's values letter by letter.
+test "a declaration passes only if it's written plainly" (spellings: List<Spelling>) {
+  (before, value) = each(
+    ("version=", "1.0"),
+    ("version='1.0' encoding=", "UTF-8"),
+    ("version='1.0' standalone=", "yes"),
+    ("version='1.0' encoding='utf-8' standalone=", "no"),
+  )
+  written = List
+    .filled_by(value.size, at => match spellings.get(at) {
+      none | some(:itself) => "{Char(value[at])}"
+      some(:decimal) => "&#{value[at]};"
+      some(:hexadecimal) => "&#x{Int(value[at]).hex(2)};"
+    })
+    .join("")
+  quote = each("'", "\"")
+  found = slips("<?xml {before}{quote}{written}{quote}?><a/>")
+  expect found.size == if written == value { 0 } else { 1 }
+}
+
 test "a declared entity is reported, and never expanded" {
   expect slips("<!DOCTYPE a [<!ENTITY e '&e;&e;'>]>\n<a>&e;</a>") == [
     "1:1: error: a DOCTYPE's declarations aren't read, so remove them",
