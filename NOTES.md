@@ -84,6 +84,7 @@
   in another namespace.
 - Paths in the report start at the book's folder. Lines and columns count from 1, in characters.
 - Only a file's first invalid byte and first forbidden character are reported.
+- The XML declaration's values count as written, so one with a reference, such as `1&#46;0`, is wrong.
 - In a DOCTYPE's brackets, a comment that contains `--`, or a `<?…?>` whose name is missing, invalid or
   `xml`, is neither a comment nor an instruction, so it gets the error about declarations.
 - After a DOCTYPE's name, a `]` or a `>` closes nothing if it's in quotes, a comment, `<?…?>` or `<![…]]>`.

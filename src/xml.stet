@@ -179,7 +179,8 @@ fn Reader.read_reference(edit self, at: Position) -> Text {
   "&{name};"
 }
 
-fn Reader.read_attribute_value(edit self) -> Text {
+// With `as_written`, the value is just what's between the quotes.
+fn Reader.read_attribute_value(edit self, as_written: Bool) -> Text {
   claim if succeeds { @input.remaining() <= (old @input).remaining() }
 
   opened_at = @position()
@@ -191,6 +192,7 @@ fn Reader.read_attribute_value(edit self) -> Text {
     @stop("expected a value in quotes")
   }
 
+  start = @input.offset()
   var value = ""
   loop {
     at = @position()
@@ -199,15 +201,17 @@ fn Reader.read_attribute_value(edit self) -> Text {
         at: opened_at,
         message: "this quote isn't closed before the next <",
       }
-      some(c) if c == quote => return value
+      some(c) if c == quote => break
       some('&') => value.add(@read_reference(at))
       some('\t' | '\n') => value.push(' ')
       some(c) => value.push_char(c)
     }
   }
+
+  if as_written { @input.text_since(start).trim_suffix("{quote}") } else { value }
 }
 
-fn Reader.read_attributes(edit self) -> Map<Text, Attribute> {
+fn Reader.read_attributes(edit self, as_written: Bool = false) -> Map<Text, Attribute> {
   claim if succeeds { @input.remaining() <= (old @input).remaining() }
 
   var attributes = Map<Text, Attribute>()
@@ -225,7 +229,7 @@ fn Reader.read_attributes(edit self) -> Map<Text, Attribute> {
     @input.skip_while(spaces)
     if not @input.eat("=") { @stop("expected = after the attribute {name}") }
     @input.skip_while(spaces)
-    value = @read_attribute_value()
+    value = @read_attribute_value(as_written)
     if attributes.has(name) {
       @findings.error(at, "the attribute {name} is given twice")
     } else {
@@ -324,7 +328,8 @@ fn Reader.read_declaration(edit self, at: Position) {
     @findings.error(at, "the XML declaration has to begin the file")
   }
 
-  attributes = @read_attributes()
+  // These only look like attributes, and XML allows no reference in them.
+  attributes = @read_attributes(as_written: true)
   if not @input.eat("?>") { @stop("expected ?>") }
   if attributes.get("version")?.value != "1.0" {
     @findings.error(at, "the XML declaration has to say version=\"1.0\"")
