@@ -1,10 +1,5 @@
 # Notes
 
-## Open questions
-- Should a spine entry pass while its chapter is pending? The ticket for `--pending` says that waiting for a
-  file shouldn't fail the book, but SPEC.md and rule 1 ask for an existing document. For now the rule
-  stands: the item gets the warning, but the entry is an error unless a fallback can be shown.
-
 ## Rules that must always hold
 1. A spine entry passes exactly when its item, or one along its fallback chain, is declared as XHTML or
    SVG and its file is in the book.
@@ -29,10 +24,12 @@
 ## Other rules
 - A spine entry passes if its chain reaches a content document, whatever else is wrong with the chain.
   Those faults are errors of their own, so the book still fails.
+- A spine entry whose only document is pending is unreadable, and fails the book.
 - A remote XHTML or SVG document doesn't exist, as far as the spine is concerned.
 - A mistake in a tag or in the nesting ends the check of that file.
 - If an id is used twice, that's an error, and a reference means the first (for a reference to an item,
   the first item). A broken fallback ends its chain.
+- `unique-identifier` means the first `<dc:identifier>` in the metadata that has that id.
 - A file's name has to match exactly, in case and in Unicode form, even on a disk that doesn't care.
 - No symbolic link in the book is followed, even if it stays inside, so none counts as an existing file.
 - A missing container or rootfile is an error even if a `--pending` PATH covers it.
@@ -41,7 +38,8 @@
   Nor can it if a folder on its path, under any spelling, is a symbolic link or can't be listed.
 - An empty PATH covers nothing, and nor does `/`. One that looks like an option is written `--pending=-a.jpg`.
   A control character in a PATH is written as itself, and not as the U+FFFD that the report shows.
-- Media types are compared without their case and parameters. `text/html` isn't a content document.
+- An item's media type is compared without its case and parameters. `text/html` isn't a content document.
+- A rootfile's media type has to be exact, in case and with no parameter.
 - Spaces around an attribute's value are ignored. A space inside a URL is an error, but the URL is
   still followed.
 - A remote item needs a host, as in `https://example.org/a.mp3`. A link may also be a name, such as

@@ -632,6 +632,45 @@ test "a reference in the XML declaration makes its value wrong" with scenarios {
   })
 }
 
+test "what only looks like a fault in the XML or the container passes" with scenarios {
+  with_book(() => {
+    entries = """
+      <dc:creator>Ann\u{a0}Lee</dc:creator>
+      <dc:description>&lt;p&gt;A novel.&lt;/p&gt;</dc:description>
+      <dc:rights><![CDATA[<i>Some</i>]]><!-- <b> --><?note x?></dc:rights>
+      """
+    items = """
+      \t&#32;&#9;&#10;&#13;<!--\u{a0}-->
+      <item id="a" href="audio/1.mp3" media-type="audio/mpeg"/>
+      """
+    declaration = `<?xml version="1.0" encoding="utf-8" standalone="yes"?>`
+    write_book("{declaration}\n{spread_package(items, "{entries}\n")}", ["Audio/2.mp3"])
+    container = container_of([rootfile("EPUB/p.opf"), "<x:note xmlns:x='urn:example'/>"])
+    extras = "<links><link href='EPUB/nav.xhtml' rel='mapping'/></links><note xmlns='urn:example'/>"
+    write_file(container_path, container.replace("</container>", "{extras}</container>"))
+    warning = "EPUB/p.opf:15:14: warning: the file EPUB/audio/1.mp3 is pending"
+    expect run_command("-q --pending EPUB/ book")
+      == CommandResult { stdout: "{warning}\nPassed: 0 errors, 1 warning\n" }
+  })
+}
+
+test "a rootfile's media type has to be exact, but its package is still checked" with scenarios {
+  with_book(() => {
+    exact = "application/oebps-package+xml"
+    written = each("Application/OEBPS-Package+XML", "application/oebps-package+xml; charset=utf-8")
+    write_book(package_with(manifest: chapter("a", "a.xhtml"), spine: "<itemref idref='a'/>"), [])
+    write_file(container_path, container_of([rootfile("EPUB/p.opf").replace(exact, written)]))
+    report = """
+      META-INF/container.xml:2:1: error: <rootfile> needs media-type="{exact}"
+      EPUB/p.opf:5:7: warning: the file EPUB/a.xhtml is pending
+      EPUB/p.opf:7:1: error: spine entry "a" is unreadable: its file isn't in the book, and it has no fallback
+      Failed: 2 errors, 1 warning
+      """
+    expect run_command("-q --pending EPUB/ book")
+      == CommandResult { exit_code: 1, stdout: "{report}\n" }
+  })
+}
+
 test "what isn't a folder can't be checked" with scenarios {
   with_book(() => {
     write_file("book.epub", "PK")

@@ -20,6 +20,17 @@ test "the unique identifier is a dc:identifier" {
     == [`1:61: error: unique-identifier "title" names no <dc:identifier> in the metadata`]
 }
 
+test "the unique identifier is the first dc:identifier that has its id" {
+  entries = "<dc:identifier id='title'>1</dc:identifier><dc:identifier id='title'>2</dc:identifier>"
+  report =
+    checked(package_with(metadata: entries).replace(`identifier="uid"`, `identifier="title"`))
+  expect report.links.of_kind(:other)[0] == "unique-identifier -> title (1)"
+  expect report.findings.lines() == [
+    `3:16: error: id "title" is already used at 2:117`,
+    `3:59: error: id "title" is already used at 2:117`,
+  ]
+}
+
 test "an entry needs a value, and a meta a property, unless it's EPUB 2's" {
   expect faults(package_with(metadata: """
     <dc:creator> </dc:creator>
