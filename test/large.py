@@ -116,3 +116,16 @@ recordings = each(lambda n: f'<item id="i{n}" href="{n}/a" media-type="audio/mp4
 paths = [f"{n}/" for n in range(10_000)] + [f"{n}/a" for n in range(10_000, 20_000)]
 assert check(COUNT - len(paths), manifest=recordings, pending=paths).count(" is pending\n") == len(paths)
 assert " is pending\n" in check(0, metadata=f'<link href="{"a/" * COUNT}a"/>', pending=["a/" * 50_000])
+
+# Values nested ever deeper, much invisible text, and a declaration with many references.
+nested = "<dc:source>" * COUNT + "</dc:source>" * COUNT
+declaration = f'<?xml version="1.0" encoding="{"&#45;" * COUNT}"?>'
+check(COUNT + 2, metadata=nested, manifest=" " * COUNT + "&#160;" * COUNT, prolog=declaration)
+
+# Many misspelled rootfiles, in a list whose name is huge, beside a sound package.
+check(0)
+container = Path("book/META-INF/container.xml")
+start = f'<{LONG}:rootfiles xmlns:{LONG}="urn:oasis:names:tc:opendocument:xmlns:container">'
+misspelled = start + "<rootFile/>" * COUNT + f"</{LONG}:rootfiles>"
+container.write_text(container.read_text().replace("</container>", f"{misspelled}</container>"))
+assert len(run(COUNT, "book")) < 200 * COUNT
