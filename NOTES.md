@@ -95,5 +95,6 @@
   between entries is located at the element that holds it.
 - Text between entries is quoted, unless it's all Unicode spaces and zero-width characters. Then the error
   names the first that isn't XML's white space, as in `U+00A0`. A value that has only those is blank.
+  Text in `<bindings>`, in EPUB 2's `<meta>` or in the container's `<links>` isn't looked at.
 - In the list of links, a long value that's quoted from an element is cut at 120 bytes, but the reference
   itself is shown whole. Control characters are shown as U+FFFD.

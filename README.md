@@ -98,7 +98,8 @@ a link's `href` names that file and it doesn't exist, the error becomes a warnin
 - Other vocabularies: which names a prefix other than `rendition` has, the URLs in `prefix`, the values of
   other properties (viewports, durations, roles), which words a link's `rel` and `properties` may have, a
   link's media type, language tags, text and page direction, and the syntax of identifiers.
-- The rules of `<collection>` and `<bindings>`, the rest of the package's schema, and EPUB 2 packages.
+- The rules of `<collection>`, `<bindings>` and the container's `<links>`, the rest of the package's schema,
+  and EPUB 2 packages.
 - DTDs. A DOCTYPE's declarations aren't read, so they're an error, and so is using an entity that they
   declare. **This refuses some books that EPUB allows.** To have one pass, remove the declarations, and
   write out their entities and default attributes.
@@ -119,6 +120,12 @@ Proved:
   to the first element.
 - **No entry is skipped.** Each `<item>`, `<itemref>` and `<reference>` is either directly inside its
   section, where the rules below apply to it, or is an error.
+- **No stray text or markup.** An element that can't hold text is an error if it has any but spaces, tabs and
+  line ends, in a package or the container. Which elements those are is only tested. A Dublin Core element,
+  or any `<meta>` but EPUB 2's, is an error if it holds an element.
+- **No misspelled rootfile.** A container has an error if its `<container>` or a `<rootfiles>` directly holds
+  an element that doesn't belong there, or a `<rootfile>` directly holds one that has a `full-path`. Elements
+  in other namespaces are let through. That a sound container gets no error is only tested.
 - **The spine.** An entry that names an item is reported as unreadable exactly when neither that item nor
   any along its chain is declared as XHTML or SVG and has its file in the book. A remote file doesn't count.
 - **The very file.** A file counts as in the book only under the exact path that its `href` gives. It's proved
@@ -132,9 +139,10 @@ Proved:
   - an item's or link's `href` that can't be resolved, or whose local file is lacking and isn't pending
   - an `href` in the guide that names no file in the manifest
   - a `unique-identifier` that no `<dc:identifier>` has as its id, if there's a `<metadata>`
-- **Pending files.** A file is pending exactly when a PATH covers it, it was found to be missing, and no other
-  spelling of it was found. Each item's or link's `href` that names one gets the warning. That the warning
-  replaces the error, so that the book can pass, is only tested.
+- **Pending files.** A file is pending exactly when a PATH covers it, it was found to be missing, and the
+  search for other spellings ruled them out. It never does if it tried a folder and couldn't list it. That it
+  tries every spelling, and can't list a link, is only tested. Each item's or link's `href` that names a pending
+  file gets the warning. That the warning replaces the error, so that the book can pass, is only tested.
 - **Remote items.** Unless an item in the same manifest is marked `scripted`, there's an error at the `href`
   of each remote item that isn't audio, video or a font. Which media types those are is only tested.
 - **Names.** The prefixes that count as declared are just the reserved ones and those that `prefix` pairs
@@ -155,12 +163,13 @@ Only tested:
   resolving a URL and telling whether it's remote, and dropping a media type's case and parameters.
 - Looking a file up: asking for the right path, finding other spellings, and telling why it can't be opened.
   Twenty names that differ in case, escapes, accents or folder are each tried as the only file, and as the
-  only one that's missing.
+  only one that's missing. Generated trees of files, links and locked folders are compared with a plain model.
 - What's printed: each finding's line and column, that it has a whole line to itself, the count in the last
   line, and the messages' words, including the names in a cycle.
 - The list of links, including that the document shown for an entry is the first along its chain.
 - That the PATHs are those on the command line, and a pending file's place in the report.
 - The rules on DOCTYPEs. Generated ones are compared with the grammar above.
+- That the XML declaration's values count as written.
 - The error for words left over in `prefix`, the settings' metas, an itemref's conflicts, what has to refine
   what, and the order of errors at one position. Generated prefixes and itemrefs are compared with plain
   models. Every listed name, and names that are nearly one, are tried on each kind of element.
