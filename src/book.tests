@@ -115,29 +115,25 @@ fn Kind.make(self, at: Path, fill: fn() fails io.Error) {
 data Inner { kind: Kind, has_capital_c: Bool }
 data Outer { kind: Kind, inner: [Inner; 2] }
 
+fn Inner.make(self, at: Path) {
+  name = if @has_capital_c { "C" } else { "d" }
+  @kind.make(at, () => io.save("{at}/{name}", ""))
+}
+
+fn Outer.make(self, at: Path) {
+  @kind.make(at, () => for index, name in ["b", "B"] { @inner[index].make("{at}/{name}") })
+}
+
+fn Inner.may_hold_c(self) -> Bool { @kind.hides or (@kind == :folder and @has_capital_c) }
+
+fn Outer.may_hold_c(self) -> Bool {
+  @kind.hides or (@kind == :folder and @inner.any(inner => inner.may_hold_c()))
+}
+
 test "a file is pending just if every spelling of its path is seen to lack it" (tree: [Outer; 2]) {
   Kind.locked.make("book/elsewhere", () => {})
-  for first, outer in tree {
-    above: Path = "book/{["a", "A"][first]}"
-    outer.kind.make(
-      above,
-      () => for second, inner in outer.inner {
-        below: Path = "{above}/{["b", "B"][second]}"
-        inner.kind.make(
-          below,
-          () => io.save("{below}/{if inner.has_capital_c { "C" } else { "d" }}", ""),
-        )
-      },
-    )
-  }
-
-  may_be_there = tree.any(
-    outer => outer.kind.hides
-      or (outer.kind == :folder
-        and outer.inner.any(
-          inner => inner.kind.hides or (inner.kind == :folder and inner.has_capital_c)
-        ))
-  )
+  for index, name in ["a", "A"] { tree[index].make("book/{name}") }
+  may_be_there = tree.any(outer => outer.may_hold_c())
   var plain = Book.open("book"), waiting = Book.open("book", PendingPaths([concat(["a/"])]))
   expect waiting.absence("a/b/c") == if may_be_there { plain.absence("a/b/c") } else { :pending }
 }
