@@ -126,6 +126,8 @@ fn check_contents(
   prove fallbacks.cycles_are_rejected(package, items, chains, findings)
   prove refinements.cycles_are_rejected(package, refined, findings)
   prove metadata.markup_is_refused(package, findings)
+  prove if findings.has_no_errors() { spine.can_be_read_through(package, items, chains) }
+  prove if findings.has_no_errors() { chains.has_no_cycle() }
 }
 
 // `absence_of` says why a path isn't a readable file in the book, or returns none if it is one.
