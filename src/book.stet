@@ -50,7 +50,7 @@ pub fn Absence.report(self, path: Str, at: Position, edit findings: Findings) {
 // The checks call `absence_of` through this, so that their claims can say what it answered.
 pub fn look_up(path: Str, absence_of: fn(Str) -> Absence?) -> Absence? { absence_of(path) }
 
-// Rule 12: the book lacks `path`, which is a warning at `at` if it's pending, and else an error.
+// Rule 10: the book lacks `path`, which is a warning at `at` if it's pending, and else an error.
 pub spec fn absence_is_reported(path: Str, at: Position, findings: Findings) -> Bool {
   any look_up(asked) returned some(absence) {
     asked == path and absence.is_reported(path, at, findings)
@@ -104,7 +104,7 @@ fn Book.actual_spelling(edit self, path: Str) -> Text? {
 
 // Where there's both an audio and an Audio, `actual_spelling` looks in one, and this in each.
 fn Book.may_have_any_spelling(edit self, path: Str) -> Bool {
-  // Rule 15: it never says no if there was a folder that it couldn't see into.
+  // Rule 10: it never says no if there was a folder that it couldn't see into.
   claim if not result {
     every io.Folder.list_names failed error { error.reason is :not_folder }
   }
@@ -160,7 +160,7 @@ pub fn Book.read(edit self, path: Str) -> List<u8> {
 pub fn Book.absence(edit self, path: Str) -> Absence? {
   claim if result is none { Book.open_file(_, path) returned _ }
 
-  // Rule 12: a file is pending just if a PATH covers it, and it's known not to be there in any
+  // Rule 10: a file is pending just if a PATH covers it, and it's known not to be there in any
   // form.
   claim (result is some(:pending))
     == (@pending.has_one_covering(path)

@@ -35,12 +35,12 @@ spec fn references_are_checked(package: Package, items: Manifest, findings: Find
     and hrefs.guide_is_checked(package, items, findings)
 }
 
-// Rule 11: it only adds findings, and isn't given the links.
+// Rule 4: it only adds findings, and isn't given the links.
 fn check_vocabularies(package: Package, items: Manifest, edit findings: Findings) {
   claim never panics
   claim findings.keeps(old findings)
 
-  // Rule 10: a name that's undeclared or unknown is an error.
+  // Rule 9: a name that's undeclared or unknown is an error.
   claim any prefixes.read returned declared {
     prefixes.are_of(package, declared) and names.are_checked(package, declared, findings)
   }
@@ -96,12 +96,12 @@ fn check_contents(
       and (if findings.has_no_errors() { chains.has_no_cycle() })
   }
 
-  // Rule 10: the names are checked, and what's found there is kept.
+  // Rule 9: the names are checked, and what's found there is kept.
   claim any check_vocabularies(checked, _, found) returned _ {
     identical(checked, package) and findings.keeps(found)
   }
 
-  // Rule 13: an element inside a value is an error.
+  // Rule 11: an element inside a value is an error.
   claim metadata.markup_is_refused(package, findings)
 
   metadata.check(package, edit links, edit findings)
@@ -112,7 +112,7 @@ fn check_contents(
   roles.check(package, items, edit links, edit findings)
   hrefs.check(package, items, absence_of, edit links, edit findings)
 
-  // Rule 11: this has to stay last, as errors at one position are listed in this order.
+  // Rule 4: this has to stay last, as errors at one position are listed in this order.
   check_vocabularies(package, items, edit findings)
 
   // What each check found is still there after the later ones.
@@ -161,7 +161,7 @@ pub fn check_book(edit book: Book) -> Report {
   // Rule 2: cycles are reported only by the two checks whose claims count those reports.
   claim never uses Package.report_cycle except [fallbacks.follow, refinements.follow]
 
-  // Rule 12: only an item's or a link's href is reported as pending.
+  // Rule 10: only an item's or a link's href is reported as pending.
   claim never uses Absence.report except [manifest.read_item, hrefs.check_link]
 
   // Rule 3. It would take a file of 2^63 characters to overflow a line or a column.

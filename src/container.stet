@@ -49,7 +49,7 @@ spec fn misspellings_are_refused(document: xml.Document, findings: Findings) -> 
   }
 }
 
-// Rule 14: whatever could be meant as a <rootfile> is one of those `listed`, or is an error.
+// Rule 11: whatever could be meant as a <rootfile> is one of those `listed`, or is an error.
 spec fn overlooks_no_entry(document: xml.Document, listed: [Size], findings: Findings) -> Bool {
   misspellings_are_refused(document, findings) and every index, element in document.elements {
     if element.is_named(namespace, "rootfile") {
@@ -107,8 +107,7 @@ fn entries(document: xml.Document, edit findings: Findings) -> List<Size> {
 pub fn rootfiles(file: [u8], edit findings: Findings) -> List<Rootfile> {
   claim not result.is_empty() or not findings.has_no_errors()
 
-  // Rules 13 and 14: a container that passes has no text between its entries, and none is
-  // misspelled.
+  // Rule 11: a container that passes has no text between its entries, and none is misspelled.
   claim if findings.has_no_errors() {
     any xml.parse returned some(document) {
       layout.text_is_refused(document, namespace, textless, findings)

@@ -75,7 +75,7 @@ fn check_link(
   claim link_is_checked(package, link, findings)
   claim link_was_looked_up(package, link, findings)
 
-  // Rule 12: all that's reported of a file is the book's answer for this href, once.
+  // Rule 10: all that's reported of a file is the book's answer for this href, once.
   claim Absence.report.calls.size <= 1
   claim before Absence.report(absence, path, at, _) {
     look_up(path) returned some(absence)

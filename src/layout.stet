@@ -27,7 +27,7 @@ pub fn report_strays(
   }
 }
 
-// Rule 13: an element that has one of `names` holds no text but XML's white space, or is an error.
+// Rule 11: an element that has one of `names` holds no text but XML's white space, or is an error.
 pub spec fn text_is_refused(
   document: Document,
   namespace: Str,

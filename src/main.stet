@@ -37,7 +37,7 @@ fn main() -> u8 {
     }
   }
 
-  // Rule 9: the report of a book that was checked is written, and all of its text.
+  // Rule 5: the report of a book that was checked is written, and all of its text.
   claim checker.check_book never called or io.write_stdout called
   claim before io.write_stdout(output) {
     any checker.check_book returned checked {

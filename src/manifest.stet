@@ -139,7 +139,7 @@ fn read_item(
   claim result.was_looked_up()
   claim findings.keeps(old findings) and result.has_href_checked(package, findings)
 
-  // Rule 12: all that's reported of a file is the book's answer for this href, once.
+  // Rule 10: all that's reported of a file is the book's answer for this href, once.
   claim Absence.report.calls.size <= 1
   claim before Absence.report(absence, path, at, _) {
     element = package.document.elements[index]

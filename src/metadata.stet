@@ -23,7 +23,7 @@ pub fn property_of(element: Element) -> Text? {
   if element.is_named(opf.namespace, "meta") { element.attribute("property")?.value } else { none }
 }
 
-// Rule 13: a Dublin Core element, or any <meta> but EPUB 2's, holds no element, or is an error.
+// Rule 11: a Dublin Core element, or any <meta> but EPUB 2's, holds no element, or is an error.
 pub spec fn markup_is_refused(package: Package, findings: Findings) -> Bool {
   every element in package.document.elements {
     if element.namespace[..] == dublin_core

@@ -90,7 +90,7 @@ spec fn is_checked(declared: Set<Text>, element: Element, findings: Findings) ->
     })
 }
 
-// Rule 10: each name that's undeclared, or unknown where it stands, has an error at its attribute.
+// Rule 9: each name that's undeclared, or unknown where it stands, has an error at its attribute.
 pub spec fn are_checked(package: Package, declared: Set<Text>, findings: Findings) -> Bool {
   every element in package.document.elements { is_checked(declared, element, findings) }
 }
