@@ -19,9 +19,9 @@ test "a link's file has to exist, unless it's remote" {
 test "a guide leads to files in the manifest" {
   guide = """
     <guide><reference href="nav.xhtml#toc" type="toc"/>
-    <reference href="cover.xhtml" type="cover"/></guide></package>
+    <reference href="cover.xhtml" type="cover"/></guide>
     """
-  source = package_with().replace("</package>", guide)
+  source = package_with(after_spine: guide)
   expect faults(source) == [`9:12: error: href "cover.xhtml" names no file in the manifest`]
   expect checked(source).links.of_kind(:other).has("guide toc -> EPUB/nav.xhtml")
 }

@@ -193,7 +193,7 @@ test "at one position, the errors about names, settings and subjects come last" 
     <meta id='b' refines='#b' property='rendition:flow'/>
     <meta id='c'property='x'>v</meta></guide>
     """
-  expect faults(package_with().replace("</spine>", "</spine>{guide}")) == [
+  expect faults(package_with(after_spine: guide)) == [
     "9:1: error: <meta> has no value",
     "9:1: error: refinement cycle: a (9:1) -> a",
     "9:1: error: <meta> doesn't belong in <guide>",

@@ -4,11 +4,12 @@ import ./samples { container_of, faults, package_with, rootfile }
 
 // Returns the messages about a sound file that has `text` directly in an element called `name`.
 fn messages_about(text: Str, name: Str) -> List<Text> {
-  package = package_with(metadata: "<link href='r.xml'></link>")
-    .replace(`"nav"/>` + "\n\n</manifest>", `"nav"></item></manifest>`)
-    .replace(`<itemref idref="nav"/>`, `<itemref idref="nav"></itemref>`)
-    .replace("</spine>", "</spine><guide><reference href='nav.xhtml'></reference></guide>")
-    .replace("</package>", "<collection role='a'></collection></package>")
+  package = package_with(
+    metadata: "<link href='r.xml'></link>",
+    manifest: "<item id='a' href='a' media-type='image/svg+xml'></item>",
+    spine: "<itemref idref='a'></itemref>",
+    after_spine: "<guide><reference href='a'></reference></guide><collection role='a'></collection>",
+  )
   listing = container_of([rootfile("a.opf").replace("/>", "></rootfile>")])
   end = "</{name}>"
   var findings = Findings()

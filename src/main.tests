@@ -598,13 +598,13 @@ test "an entry that's closed too late is an error, and hides no other" with scen
 test "a misspelled rootfile is an error, and its package isn't checked" with scenarios {
   with_book(() => {
     second = rootfile("EPUB/b.opf")
-    container = container_of([
+    listed = [
       rootfile("EPUB/package.opf"),
       second.replace("rootfile", "rootFile"),
       second.replace("rootfile", "rootfile xmlns=''"),
-    ])
-    outside = "\n{second.replace("rootfile", "Rootfile")}\n{second}</container>"
-    write_file(container_path, container.replace("</container>", outside))
+    ]
+    outside = "\n{second.replace("rootfile", "Rootfile")}\n{second}"
+    write_file(container_path, container_of(listed, after_rootfiles: outside))
     write_file(package_path, package_with(spine: "<itemref idref='gone'/>"))
     write_file("book/EPUB/b.opf", package_with(manifest: item("a", "text/css", "a")))
     expect_errors([
@@ -645,9 +645,9 @@ test "what only looks like a fault in the XML or the container passes" with scen
       """
     declaration = `<?xml version="1.0" encoding="utf-8" standalone="yes"?>`
     write_book("{declaration}\n{spread_package(items, "{entries}\n")}", ["Audio/2.mp3"])
-    container = container_of([rootfile("EPUB/p.opf"), "<x:note xmlns:x='urn:example'/>"])
+    listed: List<Text> = [rootfile("EPUB/p.opf"), "<x:note xmlns:x='urn:example'/>"]
     extras = "<links><link href='EPUB/nav.xhtml' rel='mapping'/></links><note xmlns='urn:example'/>"
-    write_file(container_path, container.replace("</container>", "{extras}</container>"))
+    write_file(container_path, container_of(listed, after_rootfiles: extras))
     warning = "EPUB/p.opf:15:14: warning: the file EPUB/audio/1.mp3 is pending"
     expect run_command("-q --pending EPUB/ book")
       == CommandResult { stdout: "{warning}\nPassed: 0 errors, 1 warning\n" }

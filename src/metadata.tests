@@ -71,10 +71,10 @@ test "the book has one date, though its parts can have their own" {
 test "a misspelled refines is reported in a collection, and on a link" {
   collection = """
     <collection role='index'><metadata>
-    <meta refine='#nobody' property='file-as'>v</meta></metadata></collection></package>
+    <meta refine='#nobody' property='file-as'>v</meta></metadata></collection>
     """
-  source = package_with(metadata: "<link refine='#nobody' rel='record' href='r.xml'/>")
-  expect faults(source.replace("</package>", collection)) == [
+  link = "<link refine='#nobody' rel='record' href='r.xml'/>"
+  expect faults(package_with(metadata: link, after_spine: collection)) == [
     "3:7: error: <link> has no attribute called refine",
     "9:7: error: <meta> has no attribute called refine",
   ]
@@ -88,9 +88,8 @@ fn messages_about(entry: Str, home: Home) -> List<Text> {
   collection = "<collection role='a'>{metadata}</collection>"
   source = match home {
     :package => package_with(metadata: entry)
-    :collection => package_with().replace("</spine>", "</spine>{collection}")
-    :inner_collection =>
-      package_with().replace("</spine>", "</spine><collection role='b'>{collection}</collection>")
+    :collection => package_with(after_spine: collection)
+    :inner_collection => package_with(after_spine: "<collection role='b'>{collection}</collection>")
     :another_entry => package_with(metadata: "<meta name='a' content='b'>{entry}</meta>")
   }
 

@@ -103,9 +103,11 @@ test "a scheme, and a link's words, need nothing but a declared prefix" {
 }
 
 test "declaring rendition again doesn't let in other names" {
-  source = package_with(metadata: "<meta property='rendition:x'>v</meta>")
-  expect faults(source.replace("<package ", "<package prefix='rendition: urn:other' "))
-    == [`3:7: error: "rendition:x" isn't a property of <meta>`]
+  source = package_with(
+    metadata: "<meta property='rendition:x'>v</meta>",
+    root_attributes: "prefix='rendition: urn:other'",
+  )
+  expect faults(source) == [`3:7: error: "rendition:x" isn't a property of <meta>`]
 }
 
 test "a book with misspelled names, and names from another element's list" {

@@ -62,7 +62,7 @@ test "an entry that has lost its < is reported" {
 test "a guide comes after the spine, and only once" {
   expect faults(package_with().replace("<spine>", "<guide/><spine>"))
     == ["1:1: error: the order has to be <metadata>, <manifest>, <spine>, <guide>"]
-  expect faults(package_with().replace("</spine>", "</spine><guide/>\n<guide/>"))
+  expect faults(package_with(after_spine: "<guide/>\n<guide/>"))
     == ["9:1: error: a package can have only one <guide>"]
 }
 

@@ -4,7 +4,7 @@ const not_pairs = `1:10: error: prefix has to be pairs such as "ex: https://exam
 
 // The package's `prefix` is at 1:10.
 fn faults_with(prefix: Str, metadata: Str = "") -> List<Text> {
-  faults(package_with(metadata).replace("<package ", "<package prefix='{prefix}' "))
+  faults(package_with(metadata, root_attributes: "prefix='{prefix}'"))
 }
 
 test "the reserved prefixes are declared, whether or not they're declared again" {
@@ -19,7 +19,7 @@ test "an empty prefix has no word left over" { expect faults_with(each("", " "))
 
 test "only the package's prefix declares one" {
   collection = "<collection prefix='dc: urn:a'>\n<meta property='dc:x'>v</meta></collection>"
-  expect faults(package_with().replace("</spine>", "</spine>{collection}"))
+  expect faults(package_with(after_spine: collection))
     == [`9:7: error: "dc:x" has an undeclared prefix`]
 }
 

@@ -79,8 +79,7 @@ test "with two of an id, a cycle goes through the first, and spaces around an id
 }
 
 test "a cycle is found in a collection's metadata" {
-  collection =
-    "<collection role='index'><metadata>\n{meta("a", "#a")}</metadata></collection></package>"
-  expect faults(package_with().replace("</package>", collection))
+  collection = "<collection role='index'><metadata>\n{meta("a", "#a")}</metadata></collection>"
+  expect faults(package_with(after_spine: collection))
     == ["9:1: error: refinement cycle: a (9:1) -> a"]
 }

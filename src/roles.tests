@@ -53,8 +53,8 @@ test "a content document's overlay is a SMIL item" {
 }
 
 test "the spine's toc is an NCX item" {
-  source = package_with(manifest: item("ncx", "application/x-dtbncx+xml"))
-  expect faults(source.replace("<spine>", "<spine toc='ncx'>")) == []
-  expect faults(source.replace("<spine>", "<spine toc='nav'>"))
+  ncx = item("ncx", "application/x-dtbncx+xml")
+  expect faults(package_with(manifest: ncx, spine_attributes: "toc='ncx'")) == []
+  expect faults(package_with(manifest: ncx, spine_attributes: "toc='nav'"))
     == [`6:19: error: toc "nav" has to name an item of type application/x-dtbncx+xml`]
 }

@@ -21,28 +21,43 @@ pub fn rootfile(path: Str) -> Text {
 }
 
 // The rootfiles begin on line 2.
-pub fn container_of(rootfiles: [Text]) -> Text {
+pub fn container_of(rootfiles: [Text], after_rootfiles: Str = "") -> Text {
   """
     <container version="1.0" xmlns="urn:oasis:names:tc:opendocument:xmlns:container"><rootfiles>
     {rootfiles.join("\n")}
-    </rootfiles></container>
+    </rootfiles>{after_rootfiles}</container>
     """
 }
 
-// A package document with no faults, if nav.xhtml is beside it. Whatever is added to a section
-// begins on line 3 for the metadata, and if that's one line, on 5 for the manifest and 7 for the
-// spine.
-pub fn package_with(metadata: Str = "", manifest: Str = "", spine: Str = "") -> Text {
+// A package document with no faults, if nav.xhtml is beside it. Its ids are uid, title and nav.
+//
+// The added metadata begins at 3:1. If each addition is one line, the manifest's is at 5:1, the
+// spine's at 7:1, and what comes after the spine, such as a guide or a collection, at 8:9. The
+// root's added attributes, such as a prefix, begin at 1:10.
+pub fn package_with(
+  metadata: Str = "",
+  manifest: Str = "",
+  spine: Str = "",
+  after_spine: Str = "",
+  root_attributes: Str = "",
+  spine_attributes: Str = "",
+) -> Text {
+  root_tag = with_attributes("package", root_attributes)
+  spine_tag = with_attributes("spine", spine_attributes)
   """
-    <package xmlns="http://www.idpf.org/2007/opf" version="3.0" unique-identifier="uid">
+    <{root_tag} xmlns="http://www.idpf.org/2007/opf" version="3.0" unique-identifier="uid">
     <metadata xmlns:dc="http://purl.org/dc/elements/1.1/">{least_metadata}
     {metadata}
     </metadata><manifest>{nav_item}
     {manifest}
-    </manifest><spine><itemref idref="nav"/>
+    </manifest><{spine_tag}><itemref idref="nav"/>
     {spine}
-    </spine></package>
+    </spine>{after_spine}</package>
     """
+}
+
+fn with_attributes(name: Str, attributes: Str) -> Text {
+  if attributes.is_empty() { name } else { "{name} {attributes}" }
 }
 
 const least_metadata: Text = `<dc:identifier id="uid">urn:isbn:9780000000002</dc:identifier>`

@@ -49,8 +49,8 @@ test "each metadata has its own settings, however deep in it they are" {
     {flow}
     {flow}</metadata></collection></collection>
     """
-  source = package_with(metadata: "<meta name='a' content='b'>{flow}</meta>{flow}")
-  expect faults(source.replace("</spine>", "</spine>{collections}")) == [
+  metas = "<meta name='a' content='b'>{flow}</meta>{flow}"
+  expect faults(package_with(metadata: metas, after_spine: collections)) == [
     "3:{35 + flow.size}: error: rendition:flow is already given at 3:28",
     "11:1: error: rendition:flow is already given at 10:1",
   ]

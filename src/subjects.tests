@@ -69,7 +69,7 @@ test "a collection's meta can refine the package's entries, and needs a subject 
     <collection><metadata><meta refines='#title' property='title-type'>main</meta>
     <meta property='title-type'>main</meta></metadata></collection>
     """
-  expect faults(package_with().replace("</spine>", "</spine>{collection}"))
+  expect faults(package_with(after_spine: collection))
     == ["9:1: error: title-type has to refine dc:title"]
 }
 
