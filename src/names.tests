@@ -111,38 +111,29 @@ test "declaring rendition again doesn't let in other names" {
 }
 
 test "a book with misspelled names, and names from another element's list" {
-  source = """
-    <package xmlns="http://www.idpf.org/2007/opf" version="3.0" unique-identifier="uid">
-    <metadata xmlns:dc="http://purl.org/dc/elements/1.1/">
-    <dc:identifier id="uid">1</dc:identifier>
-    <dc:title id="t">T</dc:title>
-    <dc:language>en</dc:language>
-    <meta property="dcterms:modified">2024-01-01T00:00:00Z</meta>
-    <meta refines="#t" property="file_as">T</meta>
+  entries = """
+    <meta refines="#title" property="file_as">T</meta>
     <meta property="schema: accessMode">visual</meta>
     <meta property="rendition:layout-reflowable">yes</meta>
-    </metadata>
-    <manifest>
-    <item id="nav" href="nav.xhtml" media-type="application/xhtml+xml" properties="nav"/>
+    """
+  items = """
     <item id="cover" href="cover.jpg" media-type="image/jpeg" properties="cover_image"/>
     <item id="a" href="a.xhtml" media-type="application/xhtml+xml" properties="SVG x:y mathml page-spread-left media:"/>
-    </manifest>
-    <spine>
-    <itemref idref="nav"/>
-    <itemref idref="a" properties="page-spread-center rendition:layout-fixed"/>
-    </spine>
-    </package>
     """
+  itemrefs = """
+    <itemref idref="a" properties="page-spread-center rendition:layout-fixed"/>
+    """
+  source = package_with(metadata: entries, manifest: items, spine: itemrefs)
   expect faults(source) == [
-    `7:20: error: "file_as" isn't a property of <meta>`,
-    `8:7: error: "schema: accessMode" isn't a property of <meta>`,
-    `9:7: error: "rendition:layout-reflowable" isn't a property of <meta>`,
-    `13:59: error: "cover_image" isn't a property of <item>`,
-    `14:64: error: "SVG" isn't a property of <item>`,
-    `14:64: error: "x:y" has an undeclared prefix`,
-    `14:64: error: "page-spread-left" isn't a property of <item>`,
-    `14:64: error: "media:" isn't a property of <item>`,
-    `18:20: error: "page-spread-center" isn't a property of <itemref>`,
-    `18:20: error: "rendition:layout-fixed" isn't a property of <itemref>`,
+    `3:24: error: "file_as" isn't a property of <meta>`,
+    `4:7: error: "schema: accessMode" isn't a property of <meta>`,
+    `5:7: error: "rendition:layout-reflowable" isn't a property of <meta>`,
+    `7:59: error: "cover_image" isn't a property of <item>`,
+    `8:64: error: "SVG" isn't a property of <item>`,
+    `8:64: error: "x:y" has an undeclared prefix`,
+    `8:64: error: "page-spread-left" isn't a property of <item>`,
+    `8:64: error: "media:" isn't a property of <item>`,
+    `10:20: error: "page-spread-center" isn't a property of <itemref>`,
+    `10:20: error: "rendition:layout-fixed" isn't a property of <itemref>`,
   ]
 }

@@ -62,32 +62,21 @@ test "the pairs count, and any words that are left over get one error" (words: L
 }
 
 test "a book with half-written pairs, and a prefix that only xmlns declares" {
-  source = """
-    <package xmlns="http://www.idpf.org/2007/opf" version="3.0" unique-identifier="uid" xmlns:ibooks="https://example.org/i" prefix="se:https://example.org/se cc: ex: https://example.org/ex last:">
-    <metadata xmlns:dc="http://purl.org/dc/elements/1.1/">
-    <dc:identifier id="uid">1</dc:identifier>
-    <dc:title id="t">T</dc:title>
-    <dc:language>en</dc:language>
-    <meta property="dcterms:modified">2024-01-01T00:00:00Z</meta>
+  entries = """
     <meta property="ibooks:version">1</meta>
     <meta property="se:subject">Sea</meta>
     <meta property="ex:mood" scheme="ONIX:codelist5">calm</meta>
     <link rel="anything cc:license" href="https://example.org/l" properties="last:word"/>
-    </metadata>
-    <manifest>
-    <item id="nav" href="nav.xhtml" media-type="application/xhtml+xml" properties="nav"/>
-    </manifest>
-    <spine>
-    <itemref idref="nav"/>
-    </spine>
-    </package>
     """
+  attributes = `prefix="se:https://example.org/se cc: ex: https://example.org/ex last:"`
+    + ` xmlns:ibooks="https://example.org/i"`
+  source = package_with(metadata: entries, root_attributes: attributes)
   expect faults(source) == [
-    `1:122: error: prefix has to be pairs such as "ex: https://example.org/"`,
-    `7:7: error: "ibooks:version" has an undeclared prefix`,
-    `8:7: error: "se:subject" has an undeclared prefix`,
-    `9:26: error: "ONIX:codelist5" has an undeclared prefix`,
-    `10:7: error: "cc:license" has an undeclared prefix`,
-    `10:62: error: "last:word" has an undeclared prefix`,
+    not_pairs,
+    `3:7: error: "ibooks:version" has an undeclared prefix`,
+    `4:7: error: "se:subject" has an undeclared prefix`,
+    `5:26: error: "ONIX:codelist5" has an undeclared prefix`,
+    `6:7: error: "cc:license" has an undeclared prefix`,
+    `6:62: error: "last:word" has an undeclared prefix`,
   ]
 }

@@ -62,25 +62,14 @@ test "only a meta gives a setting" {
 }
 
 test "a book whose settings refine, repeat and have wrong values" {
-  source = """
-    <package xmlns="http://www.idpf.org/2007/opf" version="3.0" unique-identifier="uid">
-    <metadata xmlns:dc="http://purl.org/dc/elements/1.1/">
-    <dc:identifier id="uid">1</dc:identifier>
-    <dc:title id="t">T</dc:title>
-    <dc:language>en</dc:language>
-    <meta property="dcterms:modified">2024-01-01T00:00:00Z</meta>
+  entries = """
     <meta refines="#nav" property="rendition:layout">fixed</meta>
     <meta property="rendition:layout">reflowable</meta>
     <meta property="rendition:layout"> prepaginated </meta>
     <meta property="rendition:orientation">Landscape</meta>
     <meta property="rendition:flow"> </meta>
-    </metadata>
-    <manifest>
-    <item id="nav" href="nav.xhtml" media-type="application/xhtml+xml" properties="nav"/>
-    </manifest>
-    <spine>
-    <itemref idref="nav"/>
-    </spine>
+    """
+  collection = """
     <collection role="preview">
     <metadata>
     <meta property="rendition:layout">pre-paginated</meta>
@@ -88,16 +77,16 @@ test "a book whose settings refine, repeat and have wrong values" {
     </metadata>
     <link href="nav.xhtml"/>
     </collection>
-    </package>
     """
+  source = package_with(metadata: entries, after_spine: collection)
   expect faults(source) == [
-    `7:1: error: rendition:layout can't refine anything`,
-    `7:1: error: rendition:layout is "fixed", but has to be reflowable or pre-paginated`,
-    `9:1: error: rendition:layout is already given at 8:1`,
-    `9:1: error: rendition:layout is "prepaginated", but has to be reflowable or pre-paginated`,
-    `10:1: error: rendition:orientation is "Landscape", but has to be auto or landscape or portrait`,
-    `11:1: error: <meta> has no value`,
-    `22:1: error: rendition:spread is "two", but has to be auto or both or landscape or none or portrait`,
+    `3:1: error: rendition:layout can't refine anything`,
+    `3:1: error: rendition:layout is "fixed", but has to be reflowable or pre-paginated`,
+    `5:1: error: rendition:layout is already given at 4:1`,
+    `5:1: error: rendition:layout is "prepaginated", but has to be reflowable or pre-paginated`,
+    `6:1: error: rendition:orientation is "Landscape", but has to be auto or landscape or portrait`,
+    `7:1: error: <meta> has no value`,
+    `15:1: error: rendition:spread is "two", but has to be auto or both or landscape or none or portrait`,
   ]
 }
 
@@ -168,30 +157,16 @@ test "an item's words don't conflict" {
 }
 
 test "a book whose itemrefs conflict with themselves" {
-  source = """
-    <package xmlns="http://www.idpf.org/2007/opf" version="3.0" unique-identifier="uid">
-    <metadata xmlns:dc="http://purl.org/dc/elements/1.1/">
-    <dc:identifier id="uid">1</dc:identifier>
-    <dc:title id="t">T</dc:title>
-    <dc:language>en</dc:language>
-    <meta property="dcterms:modified">2024-01-01T00:00:00Z</meta>
-    </metadata>
-    <manifest>
-    <item id="nav" href="nav.xhtml" media-type="application/xhtml+xml" properties="nav"/>
-    <item id="a" href="a.xhtml" media-type="application/xhtml+xml"/>
-    </manifest>
-    <spine>
-    <itemref idref="nav"/>
+  itemrefs = """
     <itemref idref="a" properties="page-spread-left rendition:spread-none rendition:page-spread-center wide rendition:page-spread-left rendition:spread-none"/>
     <itemref idref="gone" properties="rendition:layout-reflowable rendition:orientation-portrait rendition:layout-pre-paginated"/>
-    </spine>
-    </package>
     """
+  source = package_with(manifest: item("a", "application/xhtml+xml"), spine: itemrefs)
   expect faults(source) == [
-    `14:20: error: "rendition:page-spread-center" conflicts with "page-spread-left"`,
-    `14:20: error: "wide" isn't a property of <itemref>`,
-    `14:20: error: "rendition:page-spread-left" conflicts with "rendition:page-spread-center"`,
-    `15:10: error: idref "gone" names no manifest item`,
-    `15:23: error: "rendition:layout-pre-paginated" conflicts with "rendition:layout-reflowable"`,
+    `7:20: error: "rendition:page-spread-center" conflicts with "page-spread-left"`,
+    `7:20: error: "wide" isn't a property of <itemref>`,
+    `7:20: error: "rendition:page-spread-left" conflicts with "rendition:page-spread-center"`,
+    `8:10: error: idref "gone" names no manifest item`,
+    `8:23: error: "rendition:layout-pre-paginated" conflicts with "rendition:layout-reflowable"`,
   ]
 }

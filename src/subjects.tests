@@ -74,36 +74,22 @@ test "a collection's meta can refine the package's entries, and needs a subject 
 }
 
 test "a book whose metas refine the wrong things" {
-  source = """
-    <package xmlns="http://www.idpf.org/2007/opf" version="3.0" unique-identifier="uid">
-    <metadata xmlns:dc="http://purl.org/dc/elements/1.1/">
-    <dc:identifier id="uid">1</dc:identifier>
-    <dc:title id="t">T</dc:title>
-    <dc:language>en</dc:language>
-    <meta property="dcterms:modified">2024-01-01T00:00:00Z</meta>
+  entries = """
     <dc:creator id="ann">Ann Lee</dc:creator>
-    <meta refines="#t" property="role">aut</meta>
+    <meta refines="#title" property="role">aut</meta>
     <meta property="title-type">main</meta>
     <meta id="sort" refines="#ann" property="file-as">Lee, Ann</meta>
     <meta refines="#sort" property="role">ill</meta>
     <meta refines="nav.xhtml" property="identifier-type">15</meta>
     <meta refines="#sort" property="collection-type">set</meta>
     <meta refines="#gone" property="term">FIC</meta>
-    </metadata>
-    <manifest>
-    <item id="nav" href="nav.xhtml" media-type="application/xhtml+xml" properties="nav"/>
-    </manifest>
-    <spine>
-    <itemref idref="nav"/>
-    </spine>
-    </package>
     """
-  expect faults(source) == [
-    `8:1: error: role has to refine dc:creator or dc:contributor or dc:publisher`,
-    `9:1: error: title-type has to refine dc:title`,
-    `11:1: error: role has to refine dc:creator or dc:contributor or dc:publisher`,
-    `12:1: error: identifier-type has to refine dc:identifier or dc:source`,
-    `13:1: error: collection-type has to refine belongs-to-collection`,
-    `14:7: error: refines "#gone" names no element`,
+  expect faults(package_with(metadata: entries)) == [
+    `4:1: error: role has to refine dc:creator or dc:contributor or dc:publisher`,
+    `5:1: error: title-type has to refine dc:title`,
+    `7:1: error: role has to refine dc:creator or dc:contributor or dc:publisher`,
+    `8:1: error: identifier-type has to refine dc:identifier or dc:source`,
+    `9:1: error: collection-type has to refine belongs-to-collection`,
+    `10:7: error: refines "#gone" names no element`,
   ]
 }
