@@ -1,10 +1,4 @@
-import ./samples { package_with }
-
-fn faults(source: Str) -> List<Text> {
-  var findings = Findings()
-  _ = read("EPUB/package.opf", source, edit findings)
-  findings.lines()
-}
+import ./samples { faults, least_metadata, nav_item, package_with }
 
 test "the root has to be an EPUB 3 package" {
   expect faults(package_with()) == []
@@ -24,14 +18,19 @@ test "the sections come once each, in order, under any prefix" {
   expect faults(source) == [
     "1:1: error: the package has no <metadata>",
     "1:1: error: the order has to be <metadata>, <manifest>, <spine>, <guide>",
+    "2:1: error: the spine needs at least one linear <itemref>",
+    "2:11: error: no item has the property nav, which marks the navigation document",
     "3:1: error: a package can have only one <spine>",
     "4:1: error: <metadata> doesn't belong in <package>",
   ]
 }
 
 test "an id is a name that nothing else in the document has" {
-  expect faults(package_with(metadata: "<a id='é-1'/><a id='1'/>", spine: "<a id=' é-1 '/>"))
-    == [`3:17: error: id "1" isn't a valid XML name`, `7:4: error: id "é-1" is already used at 3:1`]
+  expect faults(package_with(metadata: "<a id='é-1'/><a id='1'/>", spine: "<a id=' é-1 '/>")) == [
+    `3:17: error: id "1" isn't a valid XML name`,
+    "7:1: error: <a> doesn't belong in <spine>",
+    `7:4: error: id "é-1" is already used at 3:1`,
+  ]
 }
 
 test "a stray element in a section is reported and left out" {
@@ -44,7 +43,7 @@ test "a stray element in a section is reported and left out" {
 test "an entry that's inside another, or in the wrong section, is reported" {
   source = package_with(
     metadata: "<itemref idref='lost'/>",
-    manifest: "<item id='a'>\n<item id='b' fallback='b'/></item>",
+    manifest: "<item id='a' href='a' media-type='image/svg+xml'>\n<item id='b' fallback='b'/></item>",
     spine: "<itemref idref='a'>\n<itemref idref='lost'/></itemref>",
   )
   expect faults(source) == [
@@ -66,7 +65,25 @@ test "a guide comes after the spine, and only once" {
     == ["9:1: error: a package can have only one <guide>"]
 }
 
-type Tag = metadata | manifest | spine | guide | bindings | collection
+table Tag    | contents: Text {
+  metadata   | least_metadata
+  manifest   | nav_item
+  spine      | "<itemref idref='nav'/>"
+  guide      | ""
+  bindings   | ""
+  collection | ""
+}
+
+// A section that's repeated is empty, so that only the choice and order of `tags` can be at fault.
+fn package_of(tags: [Tag]) -> Text {
+  var source = "<package xmlns='{namespace}' version='3.0' unique-identifier='uid'"
+    + " xmlns:dc='http://purl.org/dc/elements/1.1/'>"
+  for at, tag in tags {
+    source.add("<{tag.name}>{if tags[..at].has(tag) { "" } else { tag.contents }}</{tag.name}>")
+  }
+
+  source + "</package>"
+}
 
 // EPUB 3.3's grammar: metadata, manifest, spine, guide?, bindings?, collection*
 fn is_grammatical(tags: [Tag]) -> Bool {
@@ -81,7 +98,5 @@ test "a package's sections pass exactly when EPUB's grammar allows them" {
   sound: List<Tag> = [:metadata, :manifest, :spine]
   var tags = copy sound
   for _ in 0..each(0..=3) { tags.insert(each(0..=tags.size), each(Tag.all)) }
-  sections = tags.map(tag => "<{tag.name}/>").join("")
-  source = "<package xmlns='{namespace}' version='3.0'>{sections}</package>"
-  expect faults(source).is_empty() == is_grammatical(tags)
+  expect faults(package_of(tags)).is_empty() == is_grammatical(tags)
 }

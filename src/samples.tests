@@ -60,11 +60,11 @@ fn with_attributes(name: Str, attributes: Str) -> Text {
   if attributes.is_empty() { name } else { "{name} {attributes}" }
 }
 
-const least_metadata: Text = `<dc:identifier id="uid">urn:isbn:9780000000002</dc:identifier>`
+pub const least_metadata: Text = `<dc:identifier id="uid">urn:isbn:9780000000002</dc:identifier>`
   + `<dc:title id="title">Tides</dc:title><dc:language>en</dc:language>`
   + `<meta property="dcterms:modified">2024-02-29T12:00:00Z</meta>`
 
-const nav_item =
+pub const nav_item =
   `<item id="nav" href="nav.xhtml" media-type="application/xhtml+xml" properties="nav"/>`
 
 // The item's href is its id. Its `fallback`, if it has one, is at column 7.
