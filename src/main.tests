@@ -21,10 +21,17 @@ fn with_book(scene: fn()) {
   )
 }
 
-fn expect_errors(errors: [Text]) {
-  count = errors.size.with_noun("error", "errors")
-  expect run_command("--quiet book")
-    == CommandResult { exit_code: 1, stdout: "{errors.join("\n")}\nFailed: {count}, 0 warnings\n" }
+// Expects the command to print just these findings and their count, and to pass the book unless one
+// of them is an error. Each of `pending` is given as a PATH.
+fn expect_findings(findings: [Text], pending: [Text] = []) {
+  errors = findings.count(finding => finding.contains(": error: "))
+  warnings = findings.size - errors
+  (exit_code, verdict) = if errors == 0 { (0, "Passed") } else { (1, "Failed") }
+  counts = "{errors.with_noun("error", "errors")}, {warnings.with_noun("warning", "warnings")}"
+  lines = findings.map(finding => "{finding}\n").join("")
+  options = pending.map(path => "--pending '{path}' ").join("")
+  expect run_command("--quiet {options}book")
+    == CommandResult { exit_code, stdout: "{lines}{verdict}: {counts}\n" }
 }
 
 test "a faultless book passes" with scenarios {
@@ -46,9 +53,7 @@ test "a faultless book passes" with scenarios {
 test "a warning doesn't fail the book" with scenarios {
   with_book(() => {
     write_file(package_path, package_with(metadata: "<meta content='x' name='cover'/>"))
-    warning = `EPUB/package.opf:3:7: warning: cover "x" names no manifest item`
-    expect run_command("-q book")
-      == CommandResult { stdout: "{warning}\nPassed: 0 errors, 1 warning\n" }
+    expect_findings([`EPUB/package.opf:3:7: warning: cover "x" names no manifest item`])
   })
 }
 
@@ -66,7 +71,7 @@ test "an entry's file has to be in the book, under its exact name" with scenario
     write_file("a.xhtml", "<html/>")
     chapter = "<item href='{href}' id='a' media-type='application/xhtml+xml'/>"
     write_file(package_path, package_with(manifest: chapter, spine: "<itemref idref='a'/>"))
-    expect_errors([
+    expect_findings([
       "EPUB/package.opf:5:7: error: {problem}",
       `EPUB/package.opf:7:1: error: spine entry "a" is unreadable: its file isn't in the book, and it has no fallback`,
     ])
@@ -89,7 +94,7 @@ test "a file in lower case doesn't stand in for one with a capital" with scenari
   with_book(() => {
     package = package_with(manifest: chapter("one", "One.xhtml"), spine: "<itemref idref='one'/>")
     write_lower_case_book(package, ["epub/one.xhtml"])
-    expect_errors([
+    expect_findings([
       "epub/p.opf:5:7: error: the file epub/One.xhtml doesn't exist, though epub/one.xhtml does, and names have to match exactly",
       `epub/p.opf:7:1: error: spine entry "one" is unreadable: its file isn't in the book, and it has no fallback`,
     ])
@@ -101,7 +106,7 @@ test "an href is decoded once" with scenarios {
     items = chapter("a", "a%2520b.xhtml") + chapter("c", "c%2520d.xhtml")
     package = package_with(manifest: items, spine: "<itemref idref='a'/><itemref idref='c'/>")
     write_lower_case_book(package, ["epub/a b.xhtml", "epub/c%20d.xhtml"])
-    expect_errors([
+    expect_findings([
       "epub/p.opf:5:7: error: the file epub/a%20b.xhtml doesn't exist",
       `epub/p.opf:7:1: error: spine entry "a" is unreadable: its file isn't in the book, and it has no fallback`,
     ])
@@ -158,7 +163,7 @@ test "each package is checked in full, whatever is wrong with the others" with s
     write_file(container_path, container_of(listed))
     write_file("book/EPUB/a.opf", "")
     write_file("book/EPUB/c.opf", package_with(metadata: "<link href='r.xml'/>"))
-    expect_errors([
+    expect_findings([
       "META-INF/container.xml:3:11: error: the package document EPUB/b.opf doesn't exist",
       "EPUB/a.opf:1:1: error: there's no root element, so this file can't be checked further",
       "EPUB/c.opf:3:7: error: the file EPUB/r.xml doesn't exist",
@@ -169,17 +174,17 @@ test "each package is checked in full, whatever is wrong with the others" with s
 test "a book fails if its container doesn't lead to a package document" with scenarios {
   with_book(() => {
     write_file(container_path, container_of([]))
-    expect_errors(["META-INF/container.xml:1:1: error: no <rootfile> names a package document"])
+    expect_findings(["META-INF/container.xml:1:1: error: no <rootfile> names a package document"])
     write_file(container_path, "<container/>")
-    expect_errors([
+    expect_findings([
       `META-INF/container.xml:1:1: error: the root element has to be <container xmlns="urn:oasis:names:tc:opendocument:xmlns:container">`,
     ])
     write_file(container_path, "<container>")
-    expect_errors([
+    expect_findings([
       "META-INF/container.xml:1:1: error: <container> is never closed, so this file can't be checked further",
     ])
     remove_file(container_path)
-    expect_errors([
+    expect_findings([
       "META-INF/container.xml:1:1: error: this file doesn't exist, so the package document can't be found",
     ])
   })
@@ -192,7 +197,7 @@ test "a broken rootfile doesn't hide the faults of another" with scenarios {
     )
     write_file(container_path, container_of(listed + ["<rootfile/>"]))
     write_file("book/b.opf", "<package>")
-    expect_errors([
+    expect_findings([
       "META-INF/container.xml:2:11: error: the package document epub/package.opf doesn't exist, though EPUB/package.opf does, and names have to match exactly",
       `META-INF/container.xml:3:11: error: full-path "../a.opf" leads out of the book's folder`,
       `META-INF/container.xml:4:11: error: full-path "https://example.org/a.opf" has to name a file in the book`,
@@ -207,7 +212,7 @@ test "a rootfile inside another is reported" with scenarios {
   with_book(() => {
     outer = rootfile("EPUB/package.opf").replace("/>", ">")
     write_file(container_path, container_of([outer, rootfile("gone.opf"), "</rootfile>"]))
-    expect_errors([
+    expect_findings([
       "META-INF/container.xml:3:1: error: <rootfile> has to be directly inside the container's <rootfiles>",
     ])
   })
@@ -217,7 +222,7 @@ test "--quiet leaves out no fault, however many there are" with scenarios {
   with_book(() => {
     entries = List.filled_by(101, at => "<itemref idref='p{at + 1}'/>")
     write_file(package_path, package_with(spine: entries.join("\n")))
-    expect_errors(
+    expect_findings(
       List.filled_by(
         101,
         at => "EPUB/package.opf:{at + 7}:10: error: idref \"p{at + 1}\" names no manifest item",
@@ -229,7 +234,7 @@ test "--quiet leaves out no fault, however many there are" with scenarios {
 test "a book can't forge a line of the report, or steer the terminal" with scenarios {
   with_book(() => {
     write_file(container_path, container_of([rootfile("a%0APassed%1B")]))
-    expect_errors([
+    expect_findings([
       "META-INF/container.xml:2:11: error: the package document a\u{fffd}Passed\u{fffd} doesn't exist",
     ])
   })
@@ -240,7 +245,7 @@ test "a DOCTYPE may hold comments and processing instructions" with scenarios {
     doctype = "<!DOCTYPE container [\n  <!-- <!ENTITY a \"]>\"> -->\n] >\n"
     write_file(container_path, doctype + container_of([rootfile("EPUB/package.opf")]))
     write_file(package_path, "<!DOCTYPE package [<?note it's?>]>\n" + package_with())
-    expect run_command("-q book") == CommandResult { stdout: "Passed: 0 errors, 0 warnings\n" }
+    expect_findings([])
   })
 }
 
@@ -251,7 +256,7 @@ test "a DOCTYPE can't give an item a fallback unseen" with scenarios {
       <!DOCTYPE package [<!ATTLIST item fallback CDATA "nav">]>
       """
     write_file(package_path, "{prolog}\n{package_with()}")
-    expect_errors([
+    expect_findings([
       "EPUB/package.opf:2:1: error: a DOCTYPE's declarations aren't read, so remove them",
     ])
   })
@@ -263,7 +268,7 @@ test "a malformed or second DOCTYPE is an error, and hides no other" with scenar
     write_file(container_path, "<!DOCTYPE container junk>\n{container}")
     prolog = "<!DOCTYPE package>\n<!DOCTYPE package [<!ENTITY a \"b\">]>\n"
     write_file(package_path, prolog + package_with(spine: "<itemref idref='gone'/>"))
-    expect_errors([
+    expect_findings([
       "META-INF/container.xml:1:1: error: this DOCTYPE is malformed",
       "EPUB/package.opf:2:1: error: a file can have only one DOCTYPE",
       `EPUB/package.opf:9:10: error: idref "gone" names no manifest item`,
@@ -313,7 +318,7 @@ test "a fixed-layout book with its own prefixes passes" with scenarios {
       </package>
       """
     write_book(package, ["a.xhtml", "b.xhtml"])
-    expect run_command("-q book") == CommandResult { stdout: "Passed: 0 errors, 0 warnings\n" }
+    expect_findings([])
   })
 }
 
@@ -407,11 +412,10 @@ test "a pending cover is a warning, and is unavailable until it arrives" with sc
       """
     write_book(spread_package(cover), [])
     expect run_command("--pending EPUB/cover.jpg book") == CommandResult { stdout: "{report}\n" }
-    expect_errors(["EPUB/p.opf:10:18: error: the file EPUB/cover.jpg doesn't exist"])
+    expect_findings(["EPUB/p.opf:10:18: error: the file EPUB/cover.jpg doesn't exist"])
 
     write_file("book/EPUB/cover.jpg", "x")
-    expect run_command("-q --pending EPUB/cover.jpg book")
-      == CommandResult { stdout: "Passed: 0 errors, 0 warnings\n" }
+    expect_findings([], pending: ["EPUB/cover.jpg"])
   })
 }
 
@@ -423,16 +427,13 @@ test "a pending folder covers each missing file below it, once" with scenarios {
       <item id="a3" href="audio/fr/3.mp3" media-type="audio/mpeg"/>
       <item id="a4" href="audio2/4.mp3" media-type="audio/mpeg"/>
       """
-    report = """
-      EPUB/p.opf:11:15: warning: the file EPUB/audio/2.mp3 is pending
-      EPUB/p.opf:12:15: warning: the file EPUB/audio/fr/3.mp3 is pending
-      EPUB/p.opf:13:15: error: the file EPUB/audio2/4.mp3 doesn't exist
-      Failed: 1 error, 2 warnings
-      """
+    findings: List<Text> = [
+      "EPUB/p.opf:11:15: warning: the file EPUB/audio/2.mp3 is pending",
+      "EPUB/p.opf:12:15: warning: the file EPUB/audio/fr/3.mp3 is pending",
+      "EPUB/p.opf:13:15: error: the file EPUB/audio2/4.mp3 doesn't exist",
+    ]
     write_book(spread_package(items), ["audio/1.mp3"])
-    expect run_command(
-      "-q --pending EPUB/audio/ --pending EPUB/audio/2.mp3 --pending EPUB/video/ book"
-    ) == CommandResult { exit_code: 1, stdout: "{report}\n" }
+    expect_findings(findings, pending: ["EPUB/audio/", "EPUB/audio/2.mp3", "EPUB/video/"])
   })
 }
 
@@ -444,20 +445,18 @@ test "a PATH is compared exactly with the path that an href resolves to" with sc
       <item id="e" href="e.jpg" media-type="image/jpeg"/>
       <item id="f" href="art/f.jpg" media-type="image/jpeg"/>
       """
-    report = """
-      EPUB/p.opf:10:14: warning: the file EPUB/a b.jpg is pending
-      EPUB/p.opf:11:14: error: the file EPUB/c d.jpg doesn't exist
-      EPUB/p.opf:12:14: error: the file EPUB/e.jpg doesn't exist
-      EPUB/p.opf:13:14: error: the file EPUB/art/f.jpg doesn't exist
-      Failed: 3 errors, 1 warning
-      """
-    paths = [
+    findings: List<Text> = [
+      "EPUB/p.opf:10:14: warning: the file EPUB/a b.jpg is pending",
+      "EPUB/p.opf:11:14: error: the file EPUB/c d.jpg doesn't exist",
+      "EPUB/p.opf:12:14: error: the file EPUB/e.jpg doesn't exist",
+      "EPUB/p.opf:13:14: error: the file EPUB/art/f.jpg doesn't exist",
+    ]
+    paths: List<Text> = [
       "EPUB/a b.jpg", "EPUB/c%20d.jpg", "EPUB/E.jpg", "e.jpg", "./EPUB/e.jpg", "EPUB/*.jpg",
       "EPUB/art",
     ]
-    options = paths.map(path => "--pending '{path}'").join(" ")
     write_book(spread_package(items), [])
-    expect run_command("-q {options} book") == CommandResult { exit_code: 1, stdout: "{report}\n" }
+    expect_findings(findings, pending: paths)
   })
 }
 
@@ -468,17 +467,15 @@ test "--pending excuses no misspelling, folder or mistake in an attribute" with 
       <item id="b" href="art/plates" media-type="image/jpeg"/>
       <item id="c" href="art/cover.jpg" media-type="image/jpeg" fallback="gone" properties="cover_image"/>
       """
-    report = """
-      EPUB/p.opf:10:14: error: the file EPUB/art/Map.jpg doesn't exist, though EPUB/art/map.jpg does, and names have to match exactly
-      EPUB/p.opf:11:14: error: the file EPUB/art/plates is a folder
-      EPUB/p.opf:12:14: warning: the file EPUB/art/cover.jpg is pending
-      EPUB/p.opf:12:59: error: fallback "gone" names no manifest item
-      EPUB/p.opf:12:75: error: "cover_image" isn't a property of <item>
-      Failed: 4 errors, 1 warning
-      """
+    findings: List<Text> = [
+      "EPUB/p.opf:10:14: error: the file EPUB/art/Map.jpg doesn't exist, though EPUB/art/map.jpg does, and names have to match exactly",
+      "EPUB/p.opf:11:14: error: the file EPUB/art/plates is a folder",
+      "EPUB/p.opf:12:14: warning: the file EPUB/art/cover.jpg is pending",
+      `EPUB/p.opf:12:59: error: fallback "gone" names no manifest item`,
+      `EPUB/p.opf:12:75: error: "cover_image" isn't a property of <item>`,
+    ]
     write_book(spread_package(items), ["art/map.jpg", "art/plates/1.jpg"])
-    expect run_command("-q --pending EPUB/art/ book")
-      == CommandResult { exit_code: 1, stdout: "{report}\n" }
+    expect_findings(findings, pending: ["EPUB/art/"])
   })
 }
 
@@ -486,18 +483,16 @@ test "a link's file can be pending, in any package" with scenarios {
   with_book(() => {
     link = `<link id="onix" rel="record" href="../records/onix.xml" media-type="application/xml"/>`
     audio = `<item id="a" href="a.mp3" media-type="audio/mpeg"/>`
-    report = """
-      EPUB/p.opf:7:30: warning: the file records/onix.xml is pending
-      FXL/p.opf:7:30: warning: the file records/onix.xml is pending
-      FXL/p.opf:11:14: warning: the file FXL/a.mp3 is pending
-      Passed: 0 errors, 3 warnings
-      """
+    findings: List<Text> = [
+      "EPUB/p.opf:7:30: warning: the file records/onix.xml is pending",
+      "FXL/p.opf:7:30: warning: the file records/onix.xml is pending",
+      "FXL/p.opf:11:14: warning: the file FXL/a.mp3 is pending",
+    ]
     write_file(container_path, container_of([rootfile("EPUB/p.opf"), rootfile("FXL/p.opf")]))
     write_file("book/EPUB/p.opf", spread_package("", "{link}\n"))
     write_file("book/FXL/p.opf", spread_package(audio, "{link}\n"))
     write_file("book/FXL/nav.xhtml", "x")
-    expect run_command("-q --pending records/onix.xml --pending FXL/a.mp3 book")
-      == CommandResult { stdout: "{report}\n" }
+    expect_findings(findings, pending: ["records/onix.xml", "FXL/a.mp3"])
   })
 }
 
@@ -513,15 +508,13 @@ test "a pending chapter's spine entry passes only by a fallback that exists" wit
   with_book(() => {
     items = item("a", "image/svg+xml") + "\n" + item("b", "image/svg+xml", "nav")
     entries = "<itemref idref='a'/><itemref idref='b'/>"
-    report = """
-      EPUB/package.opf:5:14: warning: the file EPUB/a is pending
-      EPUB/package.opf:6:29: warning: the file EPUB/b is pending
-      EPUB/package.opf:8:1: error: spine entry "a" is unreadable: its file isn't in the book, and it has no fallback
-      Failed: 1 error, 2 warnings
-      """
+    findings: List<Text> = [
+      "EPUB/package.opf:5:14: warning: the file EPUB/a is pending",
+      "EPUB/package.opf:6:29: warning: the file EPUB/b is pending",
+      `EPUB/package.opf:8:1: error: spine entry "a" is unreadable: its file isn't in the book, and it has no fallback`,
+    ]
     write_file(package_path, package_with(manifest: items, spine: entries))
-    expect run_command("-q --pending EPUB/ book")
-      == CommandResult { exit_code: 1, stdout: "{report}\n" }
+    expect_findings(findings, pending: ["EPUB/"])
   })
 }
 
@@ -538,8 +531,7 @@ test "a PATH covers its file, whatever characters it has" with scenarios {
     name = each("caf\u{e9}", "a,b", "*")
     write_file(package_path, package_with(metadata: "<link href='{name}'/>"))
     warning = "EPUB/package.opf:3:7: warning: the file EPUB/{name} is pending"
-    expect run_command("-q --pending 'EPUB/{name}' book")
-      == CommandResult { stdout: "{warning}\nPassed: 0 errors, 1 warning\n" }
+    expect_findings([warning], pending: ["EPUB/{name}"])
   })
 }
 
@@ -550,7 +542,7 @@ test "invisible text between entries is an error that names its first character"
       .replace("</spine>", " &#x200B;&#160;<itemref idref='a'>\u{2060}</itemref>\n</spine>")
     write_book(package, ["a"])
     write_file(container_path, container_of([rootfile("EPUB/p.opf"), "\u{feff}"]))
-    expect_errors([
+    expect_findings([
       "META-INF/container.xml:1:82: error: <rootfiles> can't hold text, but has U+FEFF",
       "EPUB/p.opf:2:1: error: <metadata> can't hold text, but has U+3000",
       "EPUB/p.opf:7:2: error: <dc:creator> has no value",
@@ -569,7 +561,7 @@ test "markup in a value is an error that names its first element" with scenarios
       <meta property="dcterms:description"><h:b xmlns:h="http://www.w3.org/1999/xhtml">B</h:b></meta>
       """
     write_book(package_with(metadata: entries, spine: "<itemref idref='gone'/>\nx"), [])
-    expect_errors([
+    expect_findings([
       "EPUB/p.opf:3:1: error: <dc:description> can hold only text, but has <p>",
       "EPUB/p.opf:4:1: error: <dc:rights> can hold only text, but has <i>",
       "EPUB/p.opf:5:1: error: <meta> can hold only text, but has <h:b>",
@@ -588,7 +580,7 @@ test "an entry that's closed too late is an error, and hides no other" with scen
       </dc:creator>
       """
     write_book(package_with(metadata: creator), [])
-    expect_errors([
+    expect_findings([
       "EPUB/p.opf:3:1: error: <dc:creator> can hold only text, but has <meta>",
       `EPUB/p.opf:5:38: error: refines "#gone" names no element`,
     ])
@@ -607,7 +599,7 @@ test "a misspelled rootfile is an error, and its package isn't checked" with sce
     write_file(container_path, container_of(listed, after_rootfiles: outside))
     write_file(package_path, package_with(spine: "<itemref idref='gone'/>"))
     write_file("book/EPUB/b.opf", package_with(manifest: item("a", "text/css", "a")))
-    expect_errors([
+    expect_findings([
       "META-INF/container.xml:3:1: error: <rootFile> doesn't belong in <rootfiles>",
       "META-INF/container.xml:4:1: error: <rootfile> doesn't belong in <rootfiles>",
       "META-INF/container.xml:6:1: error: <Rootfile> doesn't belong in <container>",
@@ -623,7 +615,7 @@ test "a reference in the XML declaration makes its value wrong" with scenarios {
     write_file(container_path, "<?xml version='1&#46;0'?>\n{container}")
     declaration = `<?xml version="1.0" encoding="UTF&#45;8" standalone="&#121;es"?>`
     write_file(package_path, "{declaration}\n{package_with(spine: "<itemref idref='gone'/>")}")
-    expect_errors([
+    expect_findings([
       `META-INF/container.xml:1:1: error: the XML declaration has to say version="1.0"`,
       `EPUB/package.opf:1:21: error: the encoding is declared as "UTF&#45;8", but the file is read as UTF-8: EPUB allows UTF-8, or UTF-16 with a byte order mark`,
       "EPUB/package.opf:1:42: error: standalone has to be yes or no in the XML declaration",
@@ -649,8 +641,7 @@ test "what only looks like a fault in the XML or the container passes" with scen
     extras = "<links><link href='EPUB/nav.xhtml' rel='mapping'/></links><note xmlns='urn:example'/>"
     write_file(container_path, container_of(listed, after_rootfiles: extras))
     warning = "EPUB/p.opf:15:14: warning: the file EPUB/audio/1.mp3 is pending"
-    expect run_command("-q --pending EPUB/ book")
-      == CommandResult { stdout: "{warning}\nPassed: 0 errors, 1 warning\n" }
+    expect_findings([warning], pending: ["EPUB/"])
   })
 }
 
@@ -660,14 +651,12 @@ test "a rootfile's media type has to be exact, but its package is still checked"
     written = each("Application/OEBPS-Package+XML", "application/oebps-package+xml; charset=utf-8")
     write_book(package_with(manifest: chapter("a", "a.xhtml"), spine: "<itemref idref='a'/>"), [])
     write_file(container_path, container_of([rootfile("EPUB/p.opf").replace(exact, written)]))
-    report = """
-      META-INF/container.xml:2:1: error: <rootfile> needs media-type="{exact}"
-      EPUB/p.opf:5:7: warning: the file EPUB/a.xhtml is pending
-      EPUB/p.opf:7:1: error: spine entry "a" is unreadable: its file isn't in the book, and it has no fallback
-      Failed: 2 errors, 1 warning
-      """
-    expect run_command("-q --pending EPUB/ book")
-      == CommandResult { exit_code: 1, stdout: "{report}\n" }
+    findings: List<Text> = [
+      "META-INF/container.xml:2:1: error: <rootfile> needs media-type=\"{exact}\"",
+      "EPUB/p.opf:5:7: warning: the file EPUB/a.xhtml is pending",
+      `EPUB/p.opf:7:1: error: spine entry "a" is unreadable: its file isn't in the book, and it has no fallback`,
+    ]
+    expect_findings(findings, pending: ["EPUB/"])
   })
 }
 
