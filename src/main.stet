@@ -25,7 +25,7 @@ Options is cli.Cli {
   book as "BOOK", quiet as "-q --quiet", pending as "--pending PATH"
 }
 
-fn main() -> u8 {
+pub fn main() -> u8 {
   // Rule 5: once a book has been checked, the exit code is its verdict, unless the report was lost.
   claim every checker.check_book returned report {
     if io.write_stdout failed {

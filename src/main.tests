@@ -1,38 +1,7 @@
 // These tests run the real main on a simulated machine.
 import server/scenarios { CommandResult, remove_file, run_command, start_command, write_file }
-import ./samples { container_of, item, package_with, rootfile }
-
-const container_path = "book/META-INF/container.xml"
-const package_path = "book/EPUB/package.opf"
-
-// Runs a test's commands on a machine that has a faultless book in the folder "book".
-fn with_book(scene: fn()) {
-  container = container_of([rootfile("EPUB/package.opf")])
-  package = package_with()
-  scenarios.run(
-    main,
-    autostart: false,
-    files: [
-      (container_path, container),
-      (package_path, package),
-      ("book/EPUB/nav.xhtml", "<html/>"),
-    ],
-    scene,
-  )
-}
-
-// Expects the command to print just these findings and their count, and to pass the book unless one
-// of them is an error. Each of `pending` is given as a PATH.
-fn expect_findings(findings: [Text], pending: [Text] = []) {
-  errors = findings.count(finding => finding.contains(": error: "))
-  warnings = findings.size - errors
-  (exit_code, verdict) = if errors == 0 { (0, "Passed") } else { (1, "Failed") }
-  counts = "{errors.with_noun("error", "errors")}, {warnings.with_noun("warning", "warnings")}"
-  lines = findings.map(finding => "{finding}\n").join("")
-  options = pending.map(path => "--pending '{path}' ").join("")
-  expect run_command("--quiet {options}book")
-    == CommandResult { exit_code, stdout: "{lines}{verdict}: {counts}\n" }
-}
+import ./commands { container_path, expect_findings, package_path, with_book }
+import ./samples { chapter, container_of, item, package_with, rootfile }
 
 test "a faultless book passes" with scenarios {
   with_book(() => {
@@ -54,105 +23,6 @@ test "a warning doesn't fail the book" with scenarios {
   with_book(() => {
     write_file(package_path, package_with(metadata: "<meta content='x' name='cover'/>"))
     expect_findings([`EPUB/package.opf:3:7: warning: cover "x" names no manifest item`])
-  })
-}
-
-test "an entry's file has to be in the book, under its exact name" with scenarios {
-  with_book(() => {
-    (href, problem) = each(
-      ("../../a.xhtml", `href "../../a.xhtml" leads out of the book's folder`),
-      ("a.xhtml", "the file EPUB/a.xhtml doesn't exist"),
-      ("../META-INF", "the file META-INF is a folder"),
-      (
-        "Nav.xhtml",
-        "the file EPUB/Nav.xhtml doesn't exist, though EPUB/nav.xhtml does, and names have to match exactly",
-      ),
-    )
-    write_file("a.xhtml", "<html/>")
-    chapter = "<item href='{href}' id='a' media-type='application/xhtml+xml'/>"
-    write_file(package_path, package_with(manifest: chapter, spine: "<itemref idref='a'/>"))
-    expect_findings([
-      "EPUB/package.opf:5:7: error: {problem}",
-      `EPUB/package.opf:7:1: error: spine entry "a" is unreadable: its file isn't in the book, and it has no fallback`,
-    ])
-  })
-}
-
-// Writes a package at epub/p.opf, whose path is all in lower case, as its files' can then be.
-fn write_lower_case_book(package: Str, files: [Text]) {
-  write_file(container_path, container_of([rootfile("epub/p.opf")]))
-  write_file("book/epub/p.opf", package)
-  write_file("book/epub/nav.xhtml", "<html/>")
-  for file in files { write_file("book/{file}", "<html/>") }
-}
-
-fn chapter(id: Str, href: Str) -> Text {
-  "<item href='{href}' id='{id}' media-type='application/xhtml+xml'/>"
-}
-
-test "a file in lower case doesn't stand in for one with a capital" with scenarios {
-  with_book(() => {
-    package = package_with(manifest: chapter("one", "One.xhtml"), spine: "<itemref idref='one'/>")
-    write_lower_case_book(package, ["epub/one.xhtml"])
-    expect_findings([
-      "epub/p.opf:5:7: error: the file epub/One.xhtml doesn't exist, though epub/one.xhtml does, and names have to match exactly",
-      `epub/p.opf:7:1: error: spine entry "one" is unreadable: its file isn't in the book, and it has no fallback`,
-    ])
-  })
-}
-
-test "an href is decoded once" with scenarios {
-  with_book(() => {
-    items = chapter("a", "a%2520b.xhtml") + chapter("c", "c%2520d.xhtml")
-    package = package_with(manifest: items, spine: "<itemref idref='a'/><itemref idref='c'/>")
-    write_lower_case_book(package, ["epub/a b.xhtml", "epub/c%20d.xhtml"])
-    expect_findings([
-      "epub/p.opf:5:7: error: the file epub/a%20b.xhtml doesn't exist",
-      `epub/p.opf:7:1: error: spine entry "a" is unreadable: its file isn't in the book, and it has no fallback`,
-    ])
-  })
-}
-
-// Different files, each of which some looser way of matching would take for another.
-table Lookalike  | href: Str            | path: Text {
-  plain          | "one.xhtml"          | "epub/one.xhtml"
-  capital        | "One.xhtml"          | "epub/One.xhtml"
-  capitals       | "ONE.XHTML"          | "epub/ONE.XHTML"
-  no_extension   | "one"                | "epub/one"
-  final_space    | "one.xhtml%20"       | "epub/one.xhtml "
-  final_dot      | "one.xhtml."         | "epub/one.xhtml."
-  hash           | "one.xhtml%23a"      | "epub/one.xhtml#a"
-  question_mark  | "one.xhtml%3Fa"      | "epub/one.xhtml?a"
-  above          | "../one.xhtml"       | "one.xhtml"
-  below          | "text/one.xhtml"     | "epub/text/one.xhtml"
-  capital_folder | "Text/one.xhtml"     | "epub/Text/one.xhtml"
-  escaped_slash  | "text%252Fone.xhtml" | "epub/text%2Fone.xhtml"
-  space          | "a%20b"              | "epub/a b"
-  escaped_space  | "a%2520b"            | "epub/a%20b"
-  escaped_twice  | "a%252520b"          | "epub/a%2520b"
-  plus           | "a+b"                | "epub/a+b"
-  composed       | "caf%C3%A9"          | "epub/caf\u{e9}"
-  decomposed     | "cafe%CC%81"         | "epub/cafe\u{301}"
-  capital_accent | "caf%C3%89"          | "epub/caf\u{c9}"
-  no_accent      | "cafe"               | "epub/cafe"
-}
-
-test "a file counts just if that very file is there, whichever lookalikes are" with scenarios {
-  with_book(() => {
-    (odd_one, is_alone) = (each(Lookalike.all), each(true, false))
-    present = Lookalike.all.filter(file => (file == odd_one) == is_alone)
-    package = package_with(
-      metadata: Lookalike.all.map(file => "<link href='{file.href}'/>").join(""),
-      manifest: Lookalike.all.map(file => chapter(file.name, file.href)).join(""),
-      spine: Lookalike.all.map(file => "<itemref idref='{file.name}'/>").join(""),
-    )
-    write_lower_case_book(package, present.map(file => file.path))
-    report = run_command("book").stdout
-    for file in Lookalike.all {
-      (shown, lacks) = if present.has(file) { (file.path[..], 0) } else { ("unreadable", 2) }
-      expect report.contains(". {file.name} -> {shown}\n")
-      expect report.count("error: the file {file.path} doesn't exist") == lacks
-    }
   })
 }
 

@@ -72,3 +72,8 @@ pub fn item(id: Str, media_type: Str, fallback: Str = "") -> Text {
   link: Text = if fallback.is_empty() { "" } else { "fallback='{fallback}' " }
   "<item {link}id='{id}' href='{id}' media-type='{media_type}'/>"
 }
+
+// An XHTML item, whose `href` is at column 7.
+pub fn chapter(id: Str, href: Str) -> Text {
+  "<item href='{href}' id='{id}' media-type='application/xhtml+xml'/>"
+}
