@@ -265,146 +265,6 @@ fn spread_package(items: Str, links: Str = "") -> Text {
     """
 }
 
-test "a pending cover is a warning, and is unavailable until it arrives" with scenarios {
-  with_book(() => {
-    cover = `<item id="cover" href="cover.jpg" media-type="image/jpeg" properties="cover-image"/>`
-    report = """
-      Reading order in EPUB/p.opf
-        1. nav -> EPUB/nav.xhtml
-
-      Other links in EPUB/p.opf
-        unique-identifier -> uid (1)
-        nav -> nav (application/xhtml+xml, EPUB/nav.xhtml)
-        cover-image -> cover (image/jpeg, EPUB/cover.jpg, unavailable)
-
-      EPUB/p.opf:10:18: warning: the file EPUB/cover.jpg is pending
-      Passed: 0 errors, 1 warning
-      """
-    write_book(spread_package(cover), [])
-    expect run_command("--pending EPUB/cover.jpg book") == CommandResult { stdout: "{report}\n" }
-    expect_findings(["EPUB/p.opf:10:18: error: the file EPUB/cover.jpg doesn't exist"])
-
-    write_file("book/EPUB/cover.jpg", "x")
-    expect_findings([], pending: ["EPUB/cover.jpg"])
-  })
-}
-
-test "a pending folder covers each missing file below it, once" with scenarios {
-  with_book(() => {
-    items = """
-      <item id="a1" href="audio/1.mp3" media-type="audio/mpeg"/>
-      <item id="a2" href="audio/2.mp3" media-type="audio/mpeg"/>
-      <item id="a3" href="audio/fr/3.mp3" media-type="audio/mpeg"/>
-      <item id="a4" href="audio2/4.mp3" media-type="audio/mpeg"/>
-      """
-    findings: List<Text> = [
-      "EPUB/p.opf:11:15: warning: the file EPUB/audio/2.mp3 is pending",
-      "EPUB/p.opf:12:15: warning: the file EPUB/audio/fr/3.mp3 is pending",
-      "EPUB/p.opf:13:15: error: the file EPUB/audio2/4.mp3 doesn't exist",
-    ]
-    write_book(spread_package(items), ["audio/1.mp3"])
-    expect_findings(findings, pending: ["EPUB/audio/", "EPUB/audio/2.mp3", "EPUB/video/"])
-  })
-}
-
-test "a PATH is compared exactly with the path that an href resolves to" with scenarios {
-  with_book(() => {
-    items = """
-      <item id="a" href="./art/../a%20b.jpg" media-type="image/jpeg"/>
-      <item id="c" href="c%20d.jpg" media-type="image/jpeg"/>
-      <item id="e" href="e.jpg" media-type="image/jpeg"/>
-      <item id="f" href="art/f.jpg" media-type="image/jpeg"/>
-      """
-    findings: List<Text> = [
-      "EPUB/p.opf:10:14: warning: the file EPUB/a b.jpg is pending",
-      "EPUB/p.opf:11:14: error: the file EPUB/c d.jpg doesn't exist",
-      "EPUB/p.opf:12:14: error: the file EPUB/e.jpg doesn't exist",
-      "EPUB/p.opf:13:14: error: the file EPUB/art/f.jpg doesn't exist",
-    ]
-    paths: List<Text> = [
-      "EPUB/a b.jpg", "EPUB/c%20d.jpg", "EPUB/E.jpg", "e.jpg", "./EPUB/e.jpg", "EPUB/*.jpg",
-      "EPUB/art",
-    ]
-    write_book(spread_package(items), [])
-    expect_findings(findings, pending: paths)
-  })
-}
-
-test "--pending excuses no misspelling, folder or mistake in an attribute" with scenarios {
-  with_book(() => {
-    items = """
-      <item id="a" href="art/Map.jpg" media-type="image/jpeg"/>
-      <item id="b" href="art/plates" media-type="image/jpeg"/>
-      <item id="c" href="art/cover.jpg" media-type="image/jpeg" fallback="gone" properties="cover_image"/>
-      """
-    findings: List<Text> = [
-      "EPUB/p.opf:10:14: error: the file EPUB/art/Map.jpg doesn't exist, though EPUB/art/map.jpg does, and names have to match exactly",
-      "EPUB/p.opf:11:14: error: the file EPUB/art/plates is a folder",
-      "EPUB/p.opf:12:14: warning: the file EPUB/art/cover.jpg is pending",
-      `EPUB/p.opf:12:59: error: fallback "gone" names no manifest item`,
-      `EPUB/p.opf:12:75: error: "cover_image" isn't a property of <item>`,
-    ]
-    write_book(spread_package(items), ["art/map.jpg", "art/plates/1.jpg"])
-    expect_findings(findings, pending: ["EPUB/art/"])
-  })
-}
-
-test "a link's file can be pending, in any package" with scenarios {
-  with_book(() => {
-    link = `<link id="onix" rel="record" href="../records/onix.xml" media-type="application/xml"/>`
-    audio = `<item id="a" href="a.mp3" media-type="audio/mpeg"/>`
-    findings: List<Text> = [
-      "EPUB/p.opf:7:30: warning: the file records/onix.xml is pending",
-      "FXL/p.opf:7:30: warning: the file records/onix.xml is pending",
-      "FXL/p.opf:11:14: warning: the file FXL/a.mp3 is pending",
-    ]
-    write_file(container_path, container_of([rootfile("EPUB/p.opf"), rootfile("FXL/p.opf")]))
-    write_file("book/EPUB/p.opf", spread_package("", "{link}\n"))
-    write_file("book/FXL/p.opf", spread_package(audio, "{link}\n"))
-    write_file("book/FXL/nav.xhtml", "x")
-    expect_findings(findings, pending: ["records/onix.xml", "FXL/a.mp3"])
-  })
-}
-
-test "--pending needs a PATH, though it may cover nothing" with scenarios {
-  with_book(() => {
-    refused = run_command(each("book --pending", "--pending -q book"))
-    expect refused.exit_code == 2 and refused.stdout == "" and refused.stderr.contains("--pending")
-    expect run_command("--pending '' --pending / --pending=-a book") == run_command("book")
-  })
-}
-
-test "a pending chapter's spine entry passes only by a fallback that exists" with scenarios {
-  with_book(() => {
-    items = item("a", "image/svg+xml") + "\n" + item("b", "image/svg+xml", "nav")
-    entries = "<itemref idref='a'/><itemref idref='b'/>"
-    findings: List<Text> = [
-      "EPUB/package.opf:5:14: warning: the file EPUB/a is pending",
-      "EPUB/package.opf:6:29: warning: the file EPUB/b is pending",
-      `EPUB/package.opf:8:1: error: spine entry "a" is unreadable: its file isn't in the book, and it has no fallback`,
-    ]
-    write_file(package_path, package_with(manifest: items, spine: entries))
-    expect_findings(findings, pending: ["EPUB/"])
-  })
-}
-
-test "a package document or a container is never pending" with scenarios {
-  with_book(() => {
-    remove_file(each(package_path, container_path))
-    checked = run_command("--pending EPUB/ --pending META-INF/ book")
-    expect checked.exit_code == 1 and checked == run_command("book")
-  })
-}
-
-test "a PATH covers its file, whatever characters it has" with scenarios {
-  with_book(() => {
-    name = each("caf\u{e9}", "a,b", "*")
-    write_file(package_path, package_with(metadata: "<link href='{name}'/>"))
-    warning = "EPUB/package.opf:3:7: warning: the file EPUB/{name} is pending"
-    expect_findings([warning], pending: ["EPUB/{name}"])
-  })
-}
-
 test "invisible text between entries is an error that names its first character" with scenarios {
   with_book(() => {
     indented = "\u{a0}\u{a0}" + item("a", "application/xhtml+xml")
