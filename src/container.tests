@@ -1,4 +1,6 @@
-import ./samples { container_of, rootfile }
+import server/scenarios { remove_file, write_file }
+import ./commands { container_path, expect_findings, with_book }
+import ./samples { chapter, container_of, item, package_with, rootfile }
 
 // The ways that a <rootfile> can be written, of which only the first is right.
 type Form =
@@ -67,4 +69,102 @@ test "a rootfile that's closed too late hides no misspelled one" {
   var findings = Findings()
   _ = rootfiles(container_of([outer, inner, "<note/></rootfile>"]), edit findings)
   expect findings.lines() == ["3:1: error: <rootFile> doesn't belong in <rootfile>"]
+}
+
+test "each package is checked in full, whatever is wrong with the others" with scenarios {
+  listed = ["a", "b", "c", "package"].map(name => rootfile("EPUB/{name}.opf"))
+  with_book(container: container_of(listed), () => {
+    write_file("book/EPUB/a.opf", "")
+    write_file("book/EPUB/c.opf", package_with(metadata: "<link href='r.xml'/>"))
+    expect_findings([
+      "META-INF/container.xml:3:11: error: the package document EPUB/b.opf doesn't exist",
+      "EPUB/a.opf:1:1: error: there's no root element, so this file can't be checked further",
+      "EPUB/c.opf:3:7: error: the file EPUB/r.xml doesn't exist",
+    ])
+  })
+}
+
+test "a book fails if its container doesn't lead to a package document" with scenarios {
+  with_book(() => {
+    write_file(container_path, container_of([]))
+    expect_findings(["META-INF/container.xml:1:1: error: no <rootfile> names a package document"])
+    write_file(container_path, "<container/>")
+    expect_findings([
+      `META-INF/container.xml:1:1: error: the root element has to be <container xmlns="urn:oasis:names:tc:opendocument:xmlns:container">`,
+    ])
+    write_file(container_path, "<container>")
+    expect_findings([
+      "META-INF/container.xml:1:1: error: <container> is never closed, so this file can't be checked further",
+    ])
+    remove_file(container_path)
+    expect_findings([
+      "META-INF/container.xml:1:1: error: this file doesn't exist, so the package document can't be found",
+    ])
+  })
+}
+
+test "a broken rootfile doesn't hide the faults of another" with scenarios {
+  listed = ["epub/package.opf", "../a.opf", "https://example.org/a.opf", "b.opf", "./b.opf"].map(
+    url => rootfile(url)
+  )
+  with_book(container: container_of(listed + ["<rootfile/>"]), () => {
+    write_file("book/b.opf", "<package>")
+    expect_findings([
+      "META-INF/container.xml:2:11: error: the package document epub/package.opf doesn't exist, though EPUB/package.opf does, and names have to match exactly",
+      `META-INF/container.xml:3:11: error: full-path "../a.opf" leads out of the book's folder`,
+      `META-INF/container.xml:4:11: error: full-path "https://example.org/a.opf" has to name a file in the book`,
+      `META-INF/container.xml:7:1: error: <rootfile> needs media-type="application/oebps-package+xml"`,
+      "META-INF/container.xml:7:1: error: <rootfile> needs a value for full-path",
+      "b.opf:1:1: error: <package> is never closed, so this file can't be checked further",
+    ])
+  })
+}
+
+test "a rootfile inside another is reported" with scenarios {
+  outer = rootfile("EPUB/package.opf").replace("/>", ">")
+  source = container_of([outer, rootfile("gone.opf"), "</rootfile>"])
+  with_book(container: source, () => expect_findings([
+    "META-INF/container.xml:3:1: error: <rootfile> has to be directly inside the container's <rootfiles>",
+  ]))
+}
+
+test "a misspelled rootfile is an error, and its package isn't checked" with scenarios {
+  second = rootfile("EPUB/b.opf")
+  source = container_of(
+    [
+      rootfile("EPUB/package.opf"),
+      second.replace("rootfile", "rootFile"),
+      second.replace("rootfile", "rootfile xmlns=''"),
+    ],
+    after_rootfiles: "\n{second.replace("rootfile", "Rootfile")}\n{second}",
+  )
+  with_book(package_with(spine: "<itemref idref='gone'/>"), container: source, () => {
+    write_file("book/EPUB/b.opf", package_with(manifest: item("a", "text/css", "a")))
+    expect_findings([
+      "META-INF/container.xml:3:1: error: <rootFile> doesn't belong in <rootfiles>",
+      "META-INF/container.xml:4:1: error: <rootfile> doesn't belong in <rootfiles>",
+      "META-INF/container.xml:6:1: error: <Rootfile> doesn't belong in <container>",
+      "META-INF/container.xml:7:1: error: <rootfile> has to be directly inside the container's <rootfiles>",
+      `EPUB/package.opf:7:10: error: idref "gone" names no manifest item`,
+    ])
+  })
+}
+
+test "a rootfile's media type has to be exact, but its package is still checked" with scenarios {
+  exact = "application/oebps-package+xml"
+  written = each("Application/OEBPS-Package+XML", "application/oebps-package+xml; charset=utf-8")
+  package = package_with(manifest: chapter("a", "a.xhtml"), spine: "<itemref idref='a'/>")
+  source = container_of([rootfile("EPUB/package.opf").replace(exact, written)])
+  with_book(
+    package,
+    container: source,
+    () => expect_findings(
+      [
+        "META-INF/container.xml:2:1: error: <rootfile> needs media-type=\"{exact}\"",
+        "EPUB/package.opf:5:7: warning: the file EPUB/a.xhtml is pending",
+        `EPUB/package.opf:7:1: error: spine entry "a" is unreadable: its file isn't in the book, and it has no fallback`,
+      ],
+      pending: ["EPUB/"],
+    ),
+  )
 }

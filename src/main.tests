@@ -1,5 +1,5 @@
 // These tests run the real main on a simulated machine.
-import server/scenarios { CommandResult, remove_file, run_command, start_command, write_file }
+import server/scenarios { CommandResult, run_command, start_command, write_file }
 import ./commands { container_path, expect_findings, package_path, with_book }
 import ./samples { chapter, container_of, item, package_with, rootfile }
 
@@ -23,68 +23,6 @@ test "a warning doesn't fail the book" with scenarios {
   with_book(() => {
     write_file(package_path, package_with(metadata: "<meta content='x' name='cover'/>"))
     expect_findings([`EPUB/package.opf:3:7: warning: cover "x" names no manifest item`])
-  })
-}
-
-test "each package is checked in full, whatever is wrong with the others" with scenarios {
-  with_book(() => {
-    listed =
-      ["EPUB/a.opf", "EPUB/b.opf", "EPUB/c.opf", "EPUB/package.opf"].map(path => rootfile(path))
-    write_file(container_path, container_of(listed))
-    write_file("book/EPUB/a.opf", "")
-    write_file("book/EPUB/c.opf", package_with(metadata: "<link href='r.xml'/>"))
-    expect_findings([
-      "META-INF/container.xml:3:11: error: the package document EPUB/b.opf doesn't exist",
-      "EPUB/a.opf:1:1: error: there's no root element, so this file can't be checked further",
-      "EPUB/c.opf:3:7: error: the file EPUB/r.xml doesn't exist",
-    ])
-  })
-}
-
-test "a book fails if its container doesn't lead to a package document" with scenarios {
-  with_book(() => {
-    write_file(container_path, container_of([]))
-    expect_findings(["META-INF/container.xml:1:1: error: no <rootfile> names a package document"])
-    write_file(container_path, "<container/>")
-    expect_findings([
-      `META-INF/container.xml:1:1: error: the root element has to be <container xmlns="urn:oasis:names:tc:opendocument:xmlns:container">`,
-    ])
-    write_file(container_path, "<container>")
-    expect_findings([
-      "META-INF/container.xml:1:1: error: <container> is never closed, so this file can't be checked further",
-    ])
-    remove_file(container_path)
-    expect_findings([
-      "META-INF/container.xml:1:1: error: this file doesn't exist, so the package document can't be found",
-    ])
-  })
-}
-
-test "a broken rootfile doesn't hide the faults of another" with scenarios {
-  with_book(() => {
-    listed = ["epub/package.opf", "../a.opf", "https://example.org/a.opf", "b.opf", "./b.opf"].map(
-      path => rootfile(path)
-    )
-    write_file(container_path, container_of(listed + ["<rootfile/>"]))
-    write_file("book/b.opf", "<package>")
-    expect_findings([
-      "META-INF/container.xml:2:11: error: the package document epub/package.opf doesn't exist, though EPUB/package.opf does, and names have to match exactly",
-      `META-INF/container.xml:3:11: error: full-path "../a.opf" leads out of the book's folder`,
-      `META-INF/container.xml:4:11: error: full-path "https://example.org/a.opf" has to name a file in the book`,
-      `META-INF/container.xml:7:1: error: <rootfile> needs media-type="application/oebps-package+xml"`,
-      "META-INF/container.xml:7:1: error: <rootfile> needs a value for full-path",
-      "b.opf:1:1: error: <package> is never closed, so this file can't be checked further",
-    ])
-  })
-}
-
-test "a rootfile inside another is reported" with scenarios {
-  with_book(() => {
-    outer = rootfile("EPUB/package.opf").replace("/>", ">")
-    write_file(container_path, container_of([outer, rootfile("gone.opf"), "</rootfile>"]))
-    expect_findings([
-      "META-INF/container.xml:3:1: error: <rootfile> has to be directly inside the container's <rootfiles>",
-    ])
   })
 }
 
@@ -317,28 +255,6 @@ test "an entry that's closed too late is an error, and hides no other" with scen
   })
 }
 
-test "a misspelled rootfile is an error, and its package isn't checked" with scenarios {
-  with_book(() => {
-    second = rootfile("EPUB/b.opf")
-    listed = [
-      rootfile("EPUB/package.opf"),
-      second.replace("rootfile", "rootFile"),
-      second.replace("rootfile", "rootfile xmlns=''"),
-    ]
-    outside = "\n{second.replace("rootfile", "Rootfile")}\n{second}"
-    write_file(container_path, container_of(listed, after_rootfiles: outside))
-    write_file(package_path, package_with(spine: "<itemref idref='gone'/>"))
-    write_file("book/EPUB/b.opf", package_with(manifest: item("a", "text/css", "a")))
-    expect_findings([
-      "META-INF/container.xml:3:1: error: <rootFile> doesn't belong in <rootfiles>",
-      "META-INF/container.xml:4:1: error: <rootfile> doesn't belong in <rootfiles>",
-      "META-INF/container.xml:6:1: error: <Rootfile> doesn't belong in <container>",
-      "META-INF/container.xml:7:1: error: <rootfile> has to be directly inside the container's <rootfiles>",
-      `EPUB/package.opf:7:10: error: idref "gone" names no manifest item`,
-    ])
-  })
-}
-
 test "a reference in the XML declaration makes its value wrong" with scenarios {
   with_book(() => {
     container = container_of([rootfile("EPUB/package.opf")])
@@ -372,21 +288,6 @@ test "what only looks like a fault in the XML or the container passes" with scen
     write_file(container_path, container_of(listed, after_rootfiles: extras))
     warning = "EPUB/p.opf:15:14: warning: the file EPUB/audio/1.mp3 is pending"
     expect_findings([warning], pending: ["EPUB/"])
-  })
-}
-
-test "a rootfile's media type has to be exact, but its package is still checked" with scenarios {
-  with_book(() => {
-    exact = "application/oebps-package+xml"
-    written = each("Application/OEBPS-Package+XML", "application/oebps-package+xml; charset=utf-8")
-    write_book(package_with(manifest: chapter("a", "a.xhtml"), spine: "<itemref idref='a'/>"), [])
-    write_file(container_path, container_of([rootfile("EPUB/p.opf").replace(exact, written)]))
-    findings: List<Text> = [
-      "META-INF/container.xml:2:1: error: <rootfile> needs media-type=\"{exact}\"",
-      "EPUB/p.opf:5:7: warning: the file EPUB/a.xhtml is pending",
-      `EPUB/p.opf:7:1: error: spine entry "a" is unreadable: its file isn't in the book, and it has no fallback`,
-    ]
-    expect_findings(findings, pending: ["EPUB/"])
   })
 }
 
