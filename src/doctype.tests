@@ -1,5 +1,8 @@
 // Draws DOCTYPEs from the parts that XML gives them, and reads each before the same root.
+import server/scenarios
+import ./commands { expect_findings, with_book }
 import ./findings { Findings }
+import ./samples { container_of, package_with, rootfile }
 import ./xml
 
 // It has a slip of its own, which shows whether it was checked, and quotes for a stray one to meet.
@@ -164,4 +167,32 @@ test "only a file's first DOCTYPE can pass, and only before the root" (
   var findings = Findings()
   expect xml.parse(source, edit findings) is not none
   expect findings.lines() == expected
+}
+
+test "a DOCTYPE may hold comments and processing instructions" with scenarios {
+  doctype = "<!DOCTYPE container [\n  <!-- <!ENTITY a \"]>\"> -->\n] >\n"
+  container = doctype + container_of([rootfile("EPUB/package.opf")])
+  package = "<!DOCTYPE package [<?note it's?>]>\n" + package_with()
+  with_book(package, container, () => expect_findings([]))
+}
+
+test "a DOCTYPE can't give an item a fallback unseen" with scenarios {
+  prolog = """
+    <?xml version="1.0" encoding="UTF-8"?>
+    <!DOCTYPE package [<!ATTLIST item fallback CDATA "nav">]>
+    """
+  with_book("{prolog}\n{package_with()}", () => expect_findings([
+    "EPUB/package.opf:2:1: error: a DOCTYPE's declarations aren't read, so remove them",
+  ]))
+}
+
+test "a malformed or second DOCTYPE is an error, and hides no other" with scenarios {
+  container = "<!DOCTYPE container junk>\n" + container_of([rootfile("EPUB/package.opf")])
+  prolog = "<!DOCTYPE package>\n<!DOCTYPE package [<!ENTITY a \"b\">]>\n"
+  package = prolog + package_with(spine: "<itemref idref='gone'/>")
+  with_book(package, container, () => expect_findings([
+    "META-INF/container.xml:1:1: error: this DOCTYPE is malformed",
+    "EPUB/package.opf:2:1: error: a file can have only one DOCTYPE",
+    `EPUB/package.opf:9:10: error: idref "gone" names no manifest item`,
+  ]))
 }
