@@ -168,3 +168,23 @@ test "a rootfile's media type has to be exact, but its package is still checked"
     ),
   )
 }
+
+test "a rootfile that swallows others hides no fault, and is checked once" with scenarios {
+  source = container_of([
+    rootfile("EPUB/package.opf").replace("/>", ">"),
+    rootfile("EPUB/b.opf").replace("rootfile", "rootFile"),
+    rootfile("EPUB/c.opf"),
+    "<note/>",
+    "</rootfile>",
+    rootfile("./EPUB/package.opf"),
+    rootfile("EPUB/gone.opf"),
+    "<xml:a/>",
+  ])
+  package = package_with(metadata: "<dc:creator id='title'>Ann Lee</dc:creator>")
+  with_book(package, container: source, () => expect_findings([
+    "META-INF/container.xml:3:1: error: <rootFile> doesn't belong in <rootfile>",
+    "META-INF/container.xml:4:1: error: <rootfile> has to be directly inside the container's <rootfiles>",
+    "META-INF/container.xml:8:11: error: the package document EPUB/gone.opf doesn't exist",
+    `EPUB/package.opf:3:13: error: id "title" is already used at 2:117`,
+  ]))
+}

@@ -71,6 +71,69 @@ test "a fixed-layout book with its own prefixes passes" with scenarios {
   with_book(package, files: ["EPUB/a.xhtml", "EPUB/b.xhtml"], () => expect_findings([]))
 }
 
+test "each kind of link is shown, in its own part of the report" with scenarios {
+  entries = """
+    <dc:creator id="ann">Ann Lee</dc:creator>
+    <meta id="r" refines="#ann" property="role">aut</meta>
+    <meta refines="#r" property="alternate-script">auteur</meta>
+    <meta refines="a.xhtml#p1" property="dcterms:description">Opening</meta>
+    <meta name="cover" content="cover.jpg"/>
+    <link rel="record" href="onix.xml"/>
+    """
+  items = """
+    <item id="a" href="a.xhtml" media-type="application/xhtml+xml" media-overlay="smil"/>
+    <item id="smil" href="a.smil" media-type="application/smil+xml"/>
+    <item id="csv" href="t.csv" media-type="text/csv" fallback="png"/>
+    <item id="png" href="t.png" media-type="image/png" fallback="svg" properties="cover-image"/>
+    <item id="svg" href="t.svg" media-type="Image/SVG+XML; charset=utf-8"/>
+    <item id="ncx" href="toc.ncx" media-type="application/x-dtbncx+xml"/>
+    """
+  itemrefs = """
+    <itemref idref="a"/>
+    <itemref idref="csv" linear="no"/>
+    """
+  guide = `<guide><reference type="text" href="a.xhtml#p1"/></guide>`
+  package = package_with(
+    metadata: entries,
+    manifest: items,
+    spine: itemrefs,
+    after_spine: guide,
+    spine_attributes: "toc='ncx'",
+  )
+  names = ["a.xhtml", "a.smil", "t.csv", "t.png", "t.svg", "toc.ncx", "onix.xml"]
+  report = """
+    Reading order in EPUB/package.opf
+      1. nav -> EPUB/nav.xhtml
+      2. a -> EPUB/a.xhtml
+      3. csv (not linear) -> EPUB/t.svg (by fallback)
+
+    Fallbacks in EPUB/package.opf
+      csv (text/csv, EPUB/t.csv) -> png (image/png, EPUB/t.png)
+      png (image/png, EPUB/t.png) -> svg (image/svg+xml, EPUB/t.svg)
+
+    Refinements in EPUB/package.opf
+      role "aut" -> #ann (dc:creator "Ann Lee")
+      alternate-script "auteur" -> #r (role "aut")
+      dcterms:description "Opening" -> a.xhtml#p1 (EPUB/a.xhtml)
+
+    Other links in EPUB/package.opf
+      unique-identifier -> uid (urn:isbn:9780000000002)
+      nav -> nav (application/xhtml+xml, EPUB/nav.xhtml)
+      cover-image -> png (image/png, EPUB/t.png)
+      cover -> cover.jpg (no such item)
+      toc -> ncx (application/x-dtbncx+xml, EPUB/toc.ncx)
+      media-overlay of a -> smil (application/smil+xml, EPUB/a.smil)
+      link record -> EPUB/onix.xml
+      guide text -> EPUB/a.xhtml
+
+    EPUB/package.opf:7:20: warning: cover "cover.jpg" names no manifest item
+    Passed: 0 errors, 1 warning
+    """
+  with_book(package, files: names.map(name => "EPUB/{name}"), () => {
+    expect run_command("book") == CommandResult { stdout: "{report}\n" }
+  })
+}
+
 test "wrong names change no link, and hide no cycle" with scenarios {
   entries = """
     <meta id="x" refines="#y" property="fileas">X</meta>
@@ -80,9 +143,7 @@ test "wrong names change no link, and hide no cycle" with scenarios {
     <item id="a" href="a.csv" media-type="text/csv" fallback="b" properties="table"/>
     <item id="b" href="b.xhtml" media-type="application/xhtml+xml" properties="Scripted"/>
     """
-  itemrefs = """
-    <itemref idref="a" properties="left"/>
-    """
+  itemrefs = `<itemref idref="a" properties="left"/>`
   package = package_with(metadata: entries, manifest: items, spine: itemrefs)
   report = """
     Reading order in EPUB/package.opf
@@ -168,6 +229,28 @@ test "a reference in the XML declaration makes its value wrong" with scenarios {
     `EPUB/package.opf:1:21: error: the encoding is declared as "UTF&#45;8", but the file is read as UTF-8: EPUB allows UTF-8, or UTF-16 with a byte order mark`,
     "EPUB/package.opf:1:42: error: standalone has to be yes or no in the XML declaration",
     `EPUB/package.opf:8:10: error: idref "gone" names no manifest item`,
+  ]))
+}
+
+test "each slip in a file with CR LF is located, even in its declaration" with scenarios {
+  entries = """
+    <dc:creator>Tom & Jo&nbsp;Lee</dc:creator>
+    <!-- a -- b -->
+    <dc:subject id="s" id="u"q:a="1">Sea</dc:subject>
+    <meta property="dcterms:modified">2023-02-29T00:00:00Z</meta>
+    """
+  package = "<?xml version='1.0' standalone='y&s'?>\n{package_with(metadata: entries)}\n"
+  with_book(package.replace("\n", "\r\n"), () => expect_findings([
+    "EPUB/package.opf:1:21: error: standalone has to be yes or no in the XML declaration",
+    "EPUB/package.opf:1:34: error: a & has to be written as &amp;",
+    "EPUB/package.opf:4:17: error: a & has to be written as &amp;",
+    "EPUB/package.opf:4:21: error: &nbsp; isn't one of XML's five entities, or a character that it allows",
+    "EPUB/package.opf:5:1: error: a comment can't contain --",
+    "EPUB/package.opf:6:20: error: the attribute id is given twice",
+    "EPUB/package.opf:6:26: error: a space is missing before the attribute q:a",
+    "EPUB/package.opf:6:26: error: the prefix q: isn't declared",
+    "EPUB/package.opf:7:1: error: dcterms:modified is already given at 3:183",
+    `EPUB/package.opf:7:1: error: dcterms:modified is "2023-02-29T00:00:00Z", but has to be a time such as 2024-02-29T12:00:00Z`,
   ]))
 }
 

@@ -130,3 +130,31 @@ test "a pending file's warning stands where its error would, among the href's ot
     "6:7: {finding}",
   ]
 }
+
+test "a book whose items each have a fault of another kind" {
+  items = """
+    <item id="i0" href="../../a.css" media-type="text/css"/>
+    <item id="i1" href="/b.css" media-type="text/css"/>
+    <item id="i2" href="c\\d.css" media-type="text/css"/>
+    <item id="i3" href="e.css?v=1" media-type="text/css"/>
+    <item id="i4" href="f g.css#top" media-type="text/css"/>
+    <item id="i5" href="./f%20g.css" media-type="text/css"/>
+    <item id="i6" href="../META-INF/container.xml" media-type="text/css"/>
+    <item id="i7" href="track:1.mp3" media-type="text/css"/>
+    <item id="j" href="j.png" media-type="png" fallbak="nav"/>
+    """
+  source = package_with(manifest: items)
+  expect faults(source) == [
+    `5:15: error: href "../../a.css" leads out of the book's folder`,
+    `6:15: error: href "/b.css" begins with /, but has to be relative`,
+    `7:15: error: href "c\d.css" has a backslash, where a URL needs /`,
+    `8:15: error: href "e.css?v=1" has a query, which a file in the book can't take`,
+    `9:15: error: href "f g.css#top" has a space, which a URL has to write as %20`,
+    `9:15: error: href "f g.css#top" has a fragment, but an item is a whole file`,
+    "10:1: error: EPUB/f g.css is already listed at 9:1",
+    "11:15: error: the manifest can't list META-INF/container.xml, which is part of the packaging",
+    `12:15: error: href "track:1.mp3" names neither a file in the book nor a host`,
+    `13:27: error: media-type "png" isn't of the form type/subtype`,
+    "13:44: error: <item> has no attribute called fallbak",
+  ]
+}

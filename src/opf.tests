@@ -100,3 +100,29 @@ test "a package's sections pass exactly when EPUB's grammar allows them" {
   for _ in 0..each(0..=3) { tags.insert(each(0..=tags.size), each(Tag.all)) }
   expect faults(package_of(tags)).is_empty() == is_grammatical(tags)
 }
+
+test "an entry in the wrong section is both out of its place and unwanted there" {
+  entries = `<itemref idref="m"/>`
+  items = """
+    <Item id="b"/>
+    <itemref idref="n"/>
+    """
+  itemrefs = `<item id="c"/>`
+  sections = """
+    <extras/>
+    <guide><x:note xmlns:x="urn:x"/></guide>
+    <guide/>
+    """
+  source = package_with(metadata: entries, manifest: items, spine: itemrefs, after_spine: sections)
+  expect faults(source) == [
+    "3:1: error: <itemref> has to be directly inside the package's <spine>",
+    "5:1: error: <Item> doesn't belong in <manifest>",
+    "6:1: error: <itemref> has to be directly inside the package's <spine>",
+    "6:1: error: <itemref> doesn't belong in <manifest>",
+    "8:1: error: <item> has to be directly inside the package's <manifest>",
+    "8:1: error: <item> doesn't belong in <spine>",
+    "9:9: error: <extras> doesn't belong in <package>",
+    "10:8: error: <x:note> doesn't belong in <guide>",
+    "11:1: error: a package can have only one <guide>",
+  ]
+}

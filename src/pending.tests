@@ -186,3 +186,31 @@ test "a PATH covers its file, whatever characters it has" with scenarios {
     ),
   )
 }
+
+test "a file is pending only if no spelling of its folder has it" with scenarios {
+  items = """
+    <item id="i0" href="audio/1.mp3" media-type="audio/mpeg"/>
+    <item id="i1" href="audio/2.mp3" media-type="audio/mpeg"/>
+    <item id="i2" href="audio/3.mp3" media-type="audio/mpeg"/>
+    <item id="i3" href="audio/4.mp3" media-type="audio/mpeg"/>
+    <item id="i4" href="Audio/4.mp3" media-type="audio/mpeg"/>
+    <item id="i5" href="video/5.mp3" media-type="audio/mpeg"/>
+    """
+  files: List<Text> = [
+    "EPUB/audio/1.mp3", "EPUB/Audio/2.mp3", "EPUB/audio/4.MP3", "EPUB/Video/6.mp3",
+  ]
+  with_book(
+    package_with(manifest: items),
+    files: files,
+    () => expect_findings(
+      [
+        "EPUB/package.opf:6:15: error: the file EPUB/audio/2.mp3 doesn't exist",
+        "EPUB/package.opf:7:15: warning: the file EPUB/audio/3.mp3 is pending",
+        "EPUB/package.opf:8:15: error: the file EPUB/audio/4.mp3 doesn't exist, though EPUB/audio/4.MP3 does, and names have to match exactly",
+        "EPUB/package.opf:9:15: error: the file EPUB/Audio/4.mp3 doesn't exist",
+        "EPUB/package.opf:10:15: warning: the file EPUB/video/5.mp3 is pending",
+      ],
+      pending: ["EPUB/"],
+    ),
+  )
+}

@@ -95,3 +95,31 @@ test "the spine needs a linear entry" {
     package_with().replace(`<itemref idref="nav"/>`, each("", "<itemref idref='nav' linear='no'/>"))
   expect faults(source) == ["6:12: error: the spine needs at least one linear <itemref>"]
 }
+
+test "a book whose entries lead into cycles, repeat and name no item" {
+  items = """
+    <item id="tail" href="t.csv" media-type="text/csv" fallback="x"/>
+    <item id="x" href="x.txt" media-type="text/plain" fallback="y"/>
+    <item id="y" href="y.txt" media-type="text/plain" fallback="x"/>
+    <item id="photo" href="p.png" media-type="image/png" fallback="page"/>
+    <item id="page" href="p.xhtml" media-type="application/xhtml+xml" fallback="photo"/>
+    <item id="old" href="o.html" media-type="text/html"/>
+    """
+  itemrefs = """
+    <itemref idref="tail"/>
+    <itemref idref="photo"/>
+    <itemref idref="old"/>
+    <itemref idref="photo" linear="false"/>
+    <itemref idref="title"/>
+    """
+  source = package_with(manifest: items, spine: itemrefs)
+  expect faults(source) == [
+    "6:1: error: fallback cycle: x (6:1) -> y (7:1) -> x",
+    "8:1: error: fallback cycle: photo (8:1) -> page (9:1) -> photo",
+    `12:1: error: spine entry "tail" is unreadable: it isn't XHTML or SVG, and no fallback along its chain is an existing XHTML or SVG document`,
+    `14:1: error: spine entry "old" is unreadable: it isn't XHTML or SVG, and it has no fallback`,
+    `15:1: error: "photo" is already in the spine at 13:1`,
+    `15:24: error: linear is "false", but has to be yes or no`,
+    `16:10: error: idref "title" names no manifest item: that's the id of the <dc:title> at 2:117`,
+  ]
+}
