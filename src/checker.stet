@@ -4,7 +4,6 @@ import ./container
 import ./fallbacks
 import ./findings { Findings, Position }
 import ./hrefs
-import ./links { Links }
 import ./manifest { Manifest }
 import ./metadata
 import ./names
@@ -12,8 +11,9 @@ import ./opf { Package }
 import ./prefixes
 import ./refinements
 import ./report { FileReport, Report }
-import ./roles
+import ./resolved { Links }
 import ./settings
+import ./special_items
 import ./spine
 import ./subjects
 
@@ -29,7 +29,7 @@ spec fn references_are_checked(package: Package, items: Manifest, findings: Find
     and (every item in items.items { item.has_href_checked(package, findings) })
     and fallbacks.are_checked(package, items, findings)
     and refinements.are_checked(package, items, findings)
-    and roles.are_checked(package, items, findings)
+    and special_items.are_checked(package, items, findings)
     and hrefs.links_are_checked(package, findings)
     and hrefs.links_were_looked_up(package, findings)
     and hrefs.guide_is_checked(package, items, findings)
@@ -109,7 +109,7 @@ fn check_contents(
   chains = fallbacks.follow(package, items, edit links, edit findings)
   spine.check(package, items, chains, edit links, edit findings)
   refined = refinements.follow(package, items, edit links, edit findings)
-  roles.check(package, items, edit links, edit findings)
+  special_items.check(package, items, edit links, edit findings)
   hrefs.check(package, items, absence_of, edit links, edit findings)
 
   // Rule 4: this has to stay last, as errors at one position are listed in this order.
@@ -121,7 +121,7 @@ fn check_contents(
   prove every item in items.items { item.has_href_checked(package, findings) }
   prove fallbacks.are_checked(package, items, findings)
   prove refinements.are_checked(package, items, findings)
-  prove roles.are_checked(package, items, findings)
+  prove special_items.are_checked(package, items, findings)
   prove spine.entries_are_checked(package, items, chains, findings)
   prove fallbacks.cycles_are_rejected(package, items, chains, findings)
   prove refinements.cycles_are_rejected(package, refined, findings)

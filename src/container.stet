@@ -1,7 +1,7 @@
 // Reads META-INF/container.xml, which says where a book's package documents are.
 import ./attributes
 import ./findings { Findings, Position }
-import ./layout
+import ./placement
 import ./xml
 
 pub const path = "META-INF/container.xml"
@@ -91,15 +91,15 @@ fn report_misspellings(document: xml.Document, edit findings: Findings) {
 fn entries(document: xml.Document, edit findings: Findings) -> List<Size> {
   claim never panics
   claim every entry in result { entry < document.elements.size }
-  claim layout.text_is_refused(document, namespace, textless, findings)
+  claim placement.text_is_refused(document, namespace, textless, findings)
   claim overlooks_no_entry(document, result, findings)
 
   listed = document.children_named(0, namespace, "rootfiles")
     .flat_map(list => document.children_named(list, namespace, "rootfile"))
   home = "the container's <rootfiles>"
-  layout.report_strays(document, namespace, "rootfile", listed, home, edit findings)
+  placement.report_strays(document, namespace, "rootfile", listed, home, edit findings)
   report_misspellings(document, edit findings)
-  layout.report_text(document, namespace, textless, edit findings)
+  placement.report_text(document, namespace, textless, edit findings)
   listed
 }
 
@@ -110,7 +110,7 @@ pub fn rootfiles(file: [u8], edit findings: Findings) -> List<Rootfile> {
   // Rule 11: a container that passes has no text between its entries, and none is misspelled.
   claim if findings.has_no_errors() {
     any xml.parse returned some(document) {
-      layout.text_is_refused(document, namespace, textless, findings)
+      placement.text_is_refused(document, namespace, textless, findings)
         and any entries returned listed { overlooks_no_entry(document, listed, findings) }
     }
   }

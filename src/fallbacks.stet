@@ -1,9 +1,9 @@
 // Follows each manifest item's fallback.
 import ./chains { Chains }
 import ./findings { Findings }
-import ./links { Links }
 import ./manifest { Item, Manifest, item_named }
 import ./opf { Package }
+import ./resolved { Links }
 import ./xml { Attribute }
 
 spec fn fallback_of(package: Package, item: Item) -> Attribute? {

@@ -2,9 +2,9 @@
 import ./attributes
 import ./book { Absence, absence_is_reported, look_up }
 import ./findings { Findings }
-import ./links { Links }
 import ./manifest { Manifest }
 import ./opf { Package }
+import ./resolved { Links }
 import ./xml { Attribute, Element }
 
 // It can't be resolved, or it asks for an element that this document doesn't have.

@@ -2,8 +2,8 @@
 import time
 import ./attributes
 import ./findings { Findings, Position, excerpt }
-import ./links { Links }
 import ./opf { Package }
+import ./resolved { Links }
 import ./xml { Element }
 
 pub const dublin_core = "http://purl.org/dc/elements/1.1/"

@@ -1,7 +1,7 @@
 // A package document's root, its sections and its ids.
 import ./attributes
 import ./findings { Findings }
-import ./layout
+import ./placement
 import ./xml { Element }
 
 pub const namespace = "http://www.idpf.org/2007/opf"
@@ -92,7 +92,7 @@ pub fn read(path: Str, file: [u8], edit findings: Findings) -> Package? {
   claim result is not none or not findings.has_no_errors()
   claim if result is some(package) { package.overlooks_no_entry(findings) }
   claim if result is some(package) {
-    layout.text_is_refused(package.document, namespace, textless, findings)
+    placement.text_is_refused(package.document, namespace, textless, findings)
   }
 
   document = try xml.parse(file, edit findings)
@@ -108,7 +108,7 @@ pub fn read(path: Str, file: [u8], edit findings: Findings) -> Package? {
   }
 
   check_sections(document, edit findings)
-  layout.report_text(document, namespace, textless, edit findings)
+  placement.report_text(document, namespace, textless, edit findings)
   ids = index_ids(document.elements, edit findings)
   package = Package { path, document, ids }
   package.report_strays("manifest", "item", edit findings)
@@ -164,7 +164,7 @@ fn Package.report_strays(self, section: Str, name: Str, edit findings: Findings)
 
   entries = @children_of(section).filter(child => @element(child).is_named(namespace, name))
   home = "the package's <{section}>"
-  layout.report_strays(@document, namespace, name, entries, home, edit findings)
+  placement.report_strays(@document, namespace, name, entries, home, edit findings)
 }
 
 // Returns the elements in the section `section`, and reports any that aren't called `name`.

@@ -2,9 +2,9 @@
 import ./attributes
 import ./chains { Chains }
 import ./findings { Findings, excerpt }
-import ./links { Links }
 import ./manifest { Manifest }
 import ./opf { Package }
+import ./resolved { Links }
 import ./urls { Place }
 import ./xml { Attribute, Element }
 

@@ -1,7 +1,7 @@
 // What the checker prints, and its verdict.
 import printf
 import ./findings { Findings, Severity }
-import ./links { Kind, Links }
+import ./resolved { Kind, Links }
 
 pub data FileReport { path: Text, findings: Findings, links: Links = Links() }
 

@@ -2,9 +2,9 @@
 import ./attributes
 import ./chains { Chains }
 import ./findings { Findings, Position }
-import ./links { Links }
 import ./manifest { Item, Manifest, item_named }
 import ./opf { Package }
+import ./resolved { Links }
 import ./xml { Element }
 
 // SPEC.md's words, kept apart from the code that they judge.

@@ -1,9 +1,9 @@
 // The items that a package picks out for a job: navigation, the cover and narration.
 import ./attributes
 import ./findings { Findings }
-import ./links { Links }
 import ./manifest { Item, Manifest, item_named, xhtml }
 import ./opf { Package }
+import ./resolved { Links }
 import ./xml { Attribute }
 
 // Returns the items that have a property which at most one may have.

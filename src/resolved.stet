@@ -1,4 +1,5 @@
-// The links that the checks resolved in one package document, as they're shown.
+// The links that the checks resolved in one package document, as they're shown. A link here is any
+// reference, such as a fallback. The <link> element is checked in hrefs.stet.
 
 pub table Kind | heading: Str {
   spine        | "Reading order"
