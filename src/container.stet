@@ -58,37 +58,39 @@ spec fn overlooks_no_entry(document: xml.Document, listed: [Size], findings: Fin
   }
 }
 
-// Whether the container's element `parent` may directly hold `child`.
-fn may_hold(parent: Str, child: xml.Element) -> Bool {
-  is_extension = not child.namespace.is_empty() and child.namespace[..] != namespace
-
-  // A <rootfile> that's out of place gets another error, as a stray.
-  if is_extension or child.is_named(namespace, "rootfile") { return true }
+fn belongs_in(parent: Str, child: xml.Element) -> Bool {
   match parent {
     "container" => child.is_one_of(namespace, ["rootfiles", "links"])
-    "rootfiles" => false
+    "rootfiles" => child.is_named(namespace, "rootfile")
     // One that's closed too late swallows the entries after it.
     "rootfile" => not child.attributes.has("full-path")
     else => true
   }
 }
 
-fn report_misspellings(document: xml.Document, edit findings: Findings) {
+// An extension may stand anywhere. A <rootfile> that's out of place is left to `report_strays`, so
+// that it gets just one error.
+fn is_unwanted_in(parent: Str, child: xml.Element) -> Bool {
+  is_extension = not child.namespace.is_empty() and child.namespace[..] != namespace
+  not (is_extension or child.is_named(namespace, "rootfile") or belongs_in(parent, child))
+}
+
+fn report_unwanted(document: xml.Document, edit findings: Findings) {
   claim findings.keeps(old findings) and misspellings_are_refused(document, findings)
 
   for parent in document.elements {
     if parent.namespace[..] != namespace { continue }
-    for index in parent.children {
-      child = document.elements[index]
-      if not may_hold(parent.name, child) {
-        findings.error(child.at, "<{child.tag}> doesn't belong in <{parent.name}>")
-      }
-    }
+    placement.report_unwanted(
+      document,
+      parent,
+      child => is_unwanted_in(parent.name, child),
+      edit findings,
+    )
   }
 }
 
-// Returns the <rootfile>s that are in their place, and reports any others, and any misspelled.
-fn entries(document: xml.Document, edit findings: Findings) -> List<Size> {
+// Returns the <rootfile>s that are in their place, and reports all that's out of place.
+fn check_placement(document: xml.Document, edit findings: Findings) -> List<Size> {
   claim never panics
   claim every entry in result { entry < document.elements.size }
   claim placement.text_is_refused(document, namespace, textless, findings)
@@ -98,7 +100,7 @@ fn entries(document: xml.Document, edit findings: Findings) -> List<Size> {
     .flat_map(list => document.children_named(list, namespace, "rootfile"))
   home = "the container's <rootfiles>"
   placement.report_strays(document, namespace, "rootfile", listed, home, edit findings)
-  report_misspellings(document, edit findings)
+  report_unwanted(document, edit findings)
   placement.report_text(document, namespace, textless, edit findings)
   listed
 }
@@ -111,7 +113,7 @@ pub fn rootfiles(file: [u8], edit findings: Findings) -> List<Rootfile> {
   claim if findings.has_no_errors() {
     any xml.parse returned some(document) {
       placement.text_is_refused(document, namespace, textless, findings)
-        and any entries returned listed { overlooks_no_entry(document, listed, findings) }
+        and any check_placement returned listed { overlooks_no_entry(document, listed, findings) }
     }
   }
 
@@ -122,7 +124,7 @@ pub fn rootfiles(file: [u8], edit findings: Findings) -> List<Rootfile> {
     return []
   }
 
-  listed = entries(document, edit findings)
+  listed = check_placement(document, edit findings)
   if listed.is_empty() {
     findings.error(root.at, "no <rootfile> names a package document")
   }

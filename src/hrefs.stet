@@ -141,7 +141,8 @@ pub fn check(
     }
   }
 
-  for index in package.entries("guide", "reference", edit findings) {
+  package.report_unwanted("guide", "reference", edit findings)
+  for index in package.entries("guide", "reference") {
     check_guide_reference(package, manifest, package.element(index), edit links, edit findings)
   }
 }

@@ -204,9 +204,10 @@ pub fn read(
   claim every item in result.items { item.was_looked_up() }
   claim every item in result.items { item.has_href_checked(package, findings) }
 
+  package.report_unwanted("manifest", "item", edit findings)
   has_script = has_scripted_item(package)
   var items = List<Item>(), by_id = Map<Text, Size>(), by_place = Map<Place, Size>()
-  for index in package.entries("manifest", "item", edit findings) {
+  for index in package.entries("manifest", "item") {
     item = read_item(package, index, has_script, absence_of, edit findings)
     if not item.id.is_empty() and not by_id.has(item.id) { by_id[item.id] = items.size }
     if item.place is some(place) {

@@ -55,16 +55,18 @@ fn index_ids(elements: [Element], edit findings: Findings) -> Map<Text, Size> {
   ids
 }
 
+fn section_of(element: Element) -> Section? {
+  Section.all.first_where(section => element.is_named(namespace, section.name))
+}
+
 fn check_sections(document: xml.Document, edit findings: Findings) {
   root = document.elements[0]
+  placement.report_unwanted(document, root, child => section_of(child) is none, edit findings)
+
   var seen = List<Section>()
   for index in root.children {
     element = document.elements[index]
-    section = Section.all.first_where(each => element.is_named(namespace, each.name)) else {
-      findings.error(element.at, "<{element.tag}> doesn't belong in <package>")
-      continue
-    }
-
+    section = section_of(element) else continue
     if not seen.has(section) {
       seen.push(section)
     } else if not section.can_repeat {
@@ -144,6 +146,13 @@ pub spec fn Package.listed(self, section: Str, name: Str) -> [Size] {
   @contents(section).filter(child => @document.elements[child].is_named(namespace, name))
 }
 
+pub fn Package.entries(self, section: Str, name: Str) -> List<Size> {
+  claim result == @listed(section, name)
+  claim every entry in result { entry < @document.elements.size }
+
+  @children_of(section).filter(child => @element(child).is_named(namespace, name))
+}
+
 // The other claims speak of the entries that are `listed`. Any other, anywhere, is an error.
 pub spec fn Package.overlooks_no_entry(self, findings: Findings) -> Bool {
   @accounts_for("manifest", "item", findings)
@@ -162,28 +171,24 @@ spec fn Package.accounts_for(self, section: Str, name: Str, findings: Findings) 
 fn Package.report_strays(self, section: Str, name: Str, edit findings: Findings) {
   claim findings.keeps(old findings) and @accounts_for(section, name, findings)
 
-  entries = @children_of(section).filter(child => @element(child).is_named(namespace, name))
   home = "the package's <{section}>"
-  placement.report_strays(@document, namespace, name, entries, home, edit findings)
+  placement.report_strays(@document, namespace, name, @entries(section, name), home, edit findings)
 }
 
-// Returns the elements in the section `section`, and reports any that aren't called `name`.
-pub fn Package.entries(self, section: Str, name: Str, edit findings: Findings) -> List<Size> {
-  claim result == @listed(section, name)
-  claim every entry in result { entry < @document.elements.size }
+// Reports whatever is in `section` but isn't called `name`. Each section's check calls this, and
+// not `read`, since the errors at one position are listed in the order that they're found.
+pub fn Package.report_unwanted(self, section: Str, name: Str, edit findings: Findings) {
+  claim never panics
   claim findings.keeps(old findings)
 
-  var entries = List<Size>()
-  for child in @children_of(section) {
-    element = @element(child)
-    if element.is_named(namespace, name) {
-      entries.push(child)
-    } else {
-      findings.error(element.at, "<{element.tag}> doesn't belong in <{section}>")
-    }
+  for parent in @sections(section) {
+    placement.report_unwanted(
+      @document,
+      @element(parent),
+      child => not child.is_named(namespace, name),
+      edit findings,
+    )
   }
-
-  entries
 }
 
 // Every member of a cycle has an id, since another member names it.

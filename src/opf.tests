@@ -33,10 +33,11 @@ test "an id is a name that nothing else in the document has" {
   ]
 }
 
-test "a stray element in a section is reported and left out" {
+test "an unwanted element in a section is reported and left out" {
   var findings = Findings()
   package = read("a.opf", package_with(spine: "<itemRef/>"), edit findings) else panic("it's read")
-  expect package.entries("spine", "itemref", edit findings).size == 1
+  expect package.entries("spine", "itemref").size == 1
+  package.report_unwanted("spine", "itemref", edit findings)
   expect findings.lines() == ["7:1: error: <itemRef> doesn't belong in <spine>"]
 }
 

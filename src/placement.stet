@@ -1,9 +1,32 @@
-// The checks look for entries directly inside their sections. These report what they'd pass over.
+// What may stand where. The checks look for entries directly inside their sections, and these
+// report what they'd pass over: an unwanted element, an entry that has strayed, and text.
 import ./encoding
 import ./findings { Findings, excerpt }
-import ./xml { Document }
+import ./xml { Document, Element }
 
 const white_space = ascii_set(" \t\n\r")
+
+// Reports each element directly inside `parent` that `is_unwanted` picks.
+pub fn report_unwanted(
+  document: Document,
+  parent: Element,
+  is_unwanted: pure fn(Element) -> Bool,
+  edit findings: Findings,
+) {
+  proved require every index in parent.children { index < document.elements.size }
+  claim findings.keeps(old findings)
+  claim every index in parent.children {
+    child = document.elements[index]
+    if is_unwanted(child) { findings.has_error(child.at) }
+  }
+
+  for index in parent.children {
+    child = document.elements[index]
+    if is_unwanted(child) {
+      findings.error(child.at, "<{child.tag}> doesn't belong in <{parent.name}>")
+    }
+  }
+}
 
 // Reports each element called `name` that isn't one of `entries`. `home` says where those are.
 pub fn report_strays(

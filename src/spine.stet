@@ -143,9 +143,10 @@ pub fn check(
       }
   }
 
+  package.report_unwanted("spine", "itemref", edit findings)
   shown = documents_shown(manifest.items, fallbacks)
   var first_uses = Map<Size, Position>(), has_linear_entry = false
-  itemrefs = package.entries("spine", "itemref", edit findings)
+  itemrefs = package.entries("spine", "itemref")
   for number, index in itemrefs {
     invariant every earlier in itemrefs[..number] {
       is_checked(package, manifest.items, fallbacks, package.document.elements[earlier], findings)
