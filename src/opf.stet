@@ -3,6 +3,7 @@ import ./attributes
 import ./findings { Findings }
 import ./placement
 import ./xml { Element }
+import ./xml/syntax
 
 pub const namespace = "http://www.idpf.org/2007/opf"
 
@@ -41,7 +42,7 @@ fn index_ids(elements: [Element], edit findings: Findings) -> Map<Text, Size> {
     invariant every id: Text { ids.get(id) == first_with_id(elements[..index], id) }
 
     id = element.attribute("id") else continue
-    if not xml.is_plain_name(id.value) {
+    if not syntax.is_plain_name(id.value) {
       findings.error(id.at, "id \"{id.value}\" isn't a valid XML name")
     }
 

@@ -3,8 +3,7 @@
 import ./encoding
 import ./findings { Findings, excerpt }
 import ./xml { Document, Element }
-
-const white_space = ascii_set(" \t\n\r")
+import ./xml/syntax { white_space }
 
 // Reports each element directly inside `parent` that `is_unwanted` picks.
 pub fn report_unwanted(

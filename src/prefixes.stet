@@ -1,13 +1,15 @@
 // The prefixes that a package's names may have.
 import ./findings { Findings }
 import ./opf { Package }
-import ./xml
+import ./xml/syntax
 
 const reserved: List<Text> = [
   "a11y", "dcterms", "marc", "media", "onix", "rendition", "schema", "xsd",
 ]
 
-spec fn is_label(word: Str) -> Bool { word.strip_suffix(":") is some(id) and xml.is_plain_name(id) }
+spec fn is_label(word: Str) -> Bool {
+  word.strip_suffix(":") is some(id) and syntax.is_plain_name(id)
+}
 
 spec fn has_pair(words: [Str], prefix: Str) -> Bool {
   any at in 1..words.size {
@@ -30,7 +32,7 @@ pub spec fn are_of(package: Package, declared: Set<Text>) -> Bool {
 // Reads a word such as "ex:". A word of any other form can be a URL.
 fn label_of(word: Str) -> Str? {
   prefix = try word.strip_suffix(":")
-  if xml.is_plain_name(prefix) { prefix } else { none }
+  if syntax.is_plain_name(prefix) { prefix } else { none }
 }
 
 // Returns the reserved prefixes, and those that the package's `prefix` declares.

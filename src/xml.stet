@@ -5,6 +5,7 @@
 import scan
 import ./encoding
 import ./findings { Findings, Position }
+import ./xml/syntax { is_comment, is_instruction, is_name, is_name_char, white_space }
 
 pub data Attribute { value: Text, at: Position }
 
@@ -82,36 +83,9 @@ spec fn has_every_prefix(
   }
 }
 
-const spaces = ascii_set(" \t\n")
 const declaration_attributes: List<Text> = ["version", "encoding", "standalone"]
 const text_ends = ascii_set("<&")
-const doctype_name_ends = ascii_set(" \t\n[<>")
-
-fn is_name_start(c: Char) -> Bool { c is 'a'..='z' | 'A'..='Z' | '_' or is_wide_name_start(c) }
-
-fn is_wide_name_start(c: Char) -> Bool {
-  c is '\u{c0}'..='\u{d6}' | '\u{d8}'..='\u{f6}' | '\u{f8}'..='\u{2ff}' | '\u{370}'..='\u{37d}'
-    or c is '\u{37f}'..='\u{1fff}' | '\u{200c}'..='\u{200d}' | '\u{2070}'..='\u{218f}'
-    or c is '\u{2c00}'..='\u{2fef}' | '\u{3001}'..='\u{d7ff}' | '\u{f900}'..='\u{fdcf}'
-    or c is '\u{fdf0}'..='\u{fffd}' | '\u{10000}'..='\u{effff}'
-}
-
-fn is_name_char(c: Char) -> Bool {
-  is_name_start(c)
-    or c is '0'..='9' | '-' | '.' | '\u{b7}' | '\u{300}'..='\u{36f}' | '\u{203f}'..='\u{2040}'
-}
-
-// Whether `text` is an XML name with no colon, as an id has to be.
-pub fn is_plain_name(text: Str) -> Bool {
-  text.chars.first() is some(first) and is_name_start(first) and text.chars.all(is_name_char)
-}
-
-// Whether `text` is a plain name, with or without a prefix.
-fn is_name(text: Str) -> Bool {
-  (first, second) = text.cut(':')
-  local = second else return is_plain_name(first)
-  is_plain_name(first) and is_plain_name(local)
-}
+const doctype_name_ends = ascii_set_where(c => white_space.has(c) or c is '[' | '<' | '>')
 
 // Counts on from the last call, so that a document on one long line still takes linear time.
 fn Reader.position(edit self) -> Position {
@@ -218,7 +192,7 @@ fn Reader.read_attributes(edit self, as_written: Bool = false) -> Map<Text, Attr
   loop {
     decreases @input.remaining()
 
-    is_spaced = not @input.eat_while(spaces).is_empty()
+    is_spaced = not @input.eat_while(white_space).is_empty()
     if @input.peek() is '>' | '/' | '?' { return attributes }
     at = @position()
     name = @read_name("an attribute or the end of the tag")
@@ -226,9 +200,9 @@ fn Reader.read_attributes(edit self, as_written: Bool = false) -> Map<Text, Attr
       @findings.error(at, "a space is missing before the attribute {name}")
     }
 
-    @input.skip_while(spaces)
+    @input.skip_while(white_space)
     if not @input.eat("=") { @stop("expected = after the attribute {name}") }
-    @input.skip_while(spaces)
+    @input.skip_while(white_space)
     value = @read_attribute_value(as_written)
     if attributes.has(name) {
       @findings.error(at, "the attribute {name} is given twice")
@@ -301,7 +275,7 @@ fn Reader.read_end_tag(edit self, at: Position) {
   claim if succeeds { @input.remaining() <= (old @input).remaining() }
 
   tag = @read_name("an element's name after </")
-  @input.skip_while(spaces)
+  @input.skip_while(white_space)
   if not @input.eat(">") { @stop("expected >") }
   innermost = @open.last() else fail Malformed { at, message: "</{tag}> has no start tag" }
   element = @elements[innermost]
@@ -364,25 +338,17 @@ fn Reader.read_instruction(edit self, at: Position) {
   }
 
   rest = @read_through("?>", at, "this processing instruction")
-  if rest.get(0) is some(first) and not spaces.has(first) {
+  if rest.get(0) is some(first) and not white_space.has(first) {
     @findings.error(at, "a space is missing after <?{name}")
   }
 }
 
-// Whether XML allows `inside` between <!-- and -->.
-fn is_comment(inside: Str) -> Bool { not inside.contains("--") and not inside.ends_with("-") }
-
-// Whether `inside` makes a processing instruction, between <? and ?>.
-fn is_instruction(inside: Str) -> Bool {
-  name = inside.first_bytes(inside.find_in(spaces) else inside.size)
-  is_name(name) and not name.equals_no_case_ascii("xml")
-}
-
-// Skips one character of the DOCTYPE at `at`, or all of a part whose ] and > close nothing. Returns
-// whether that was white space, a comment or a processing instruction.
+// Skips one piece of the DOCTYPE at `at`: white space, a part whose ] and > close nothing, or else
+// a character. Returns whether it was white space, a comment or a processing instruction.
 fn Reader.skip_doctype_piece(edit self, at: Position) -> Bool {
   claim if succeeds { @input.remaining() < (old @input).remaining() }
 
+  if not @input.eat_while(white_space).is_empty() { return true }
   here = @position()
   if @input.eat("<!--") {
     return is_comment(@read_through("-->", here, "this comment"))
@@ -394,7 +360,6 @@ fn Reader.skip_doctype_piece(edit self, at: Position) -> Bool {
 
   match @input.next() {
     none => fail Malformed { at, message: "this DOCTYPE is never closed" }
-    some(' ' | '\t' | '\n') => return true
     some('"') => _ = @read_through("\"", here, "this quote")
     some('\'') => _ = @read_through("'", here, "this quote")
     some('<') => if @input.eat("![") { _ = @read_through("]]>", at, "this DOCTYPE") }
@@ -430,16 +395,16 @@ fn Reader.read_doctype(edit self, at: Position) {
     @findings.error(at, "a DOCTYPE has to come before the root element")
   }
 
-  is_spaced = not @input.eat_while(spaces).is_empty()
+  is_spaced = not @input.eat_while(white_space).is_empty()
   has_name = is_name(@input.eat_until_one_of(doctype_name_ends))
-  @input.skip_while(spaces)
+  @input.skip_while(white_space)
   is_external = @input.eat("SYSTEM") or @input.eat("PUBLIC")
   if is_external {
     @findings.error(at, "EPUB doesn't allow this file's DOCTYPE to name an external DTD")
   }
 
   var has_declarations = @input.eat("[") and @skip_brackets(at), has_junk = false
-  @input.skip_while(spaces)
+  @input.skip_while(white_space)
   while not @input.eat(">") {
     decreases @input.remaining()
 
@@ -484,8 +449,8 @@ fn Reader.read_piece(edit self) {
     @read_start_tag(at)
   } else if @input.eat("&") {
     @add_text(@read_reference(at), at)
-  } else if @open.is_empty() and @input.peek_byte() is some(byte) and spaces.has(byte) {
-    @input.skip_while(spaces)
+  } else if @open.is_empty() and @input.peek_byte() is some(byte) and white_space.has(byte) {
+    @input.skip_while(white_space)
   } else {
     text: Text = @input.eat_until_one_of(text_ends)
     if text.contains("]]>") { @findings.error(at, "]]> has to be written as ]]&gt;") }
