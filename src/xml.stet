@@ -5,7 +5,9 @@
 import ./encoding
 import ./findings { Findings, Position }
 import ./xml/cursor { Cursor, Malformed }
-import ./xml/syntax { is_comment, is_instruction, is_name, white_space }
+import ./xml/declaration
+import ./xml/doctype
+import ./xml/syntax { is_comment, white_space }
 
 pub data Attribute { value: Text, at: Position }
 
@@ -77,9 +79,7 @@ spec fn has_every_prefix(
   }
 }
 
-const declaration_attributes: List<Text> = ["version", "encoding", "standalone"]
 const text_ends = ascii_set("<&")
-const doctype_name_ends = ascii_set_where(c => white_space.has(c) or c is '[' | '<' | '>')
 
 // Returns the prefix that an attribute declares, which is empty for the default namespace.
 fn declared_prefix(attribute: Str) -> Str? {
@@ -169,48 +169,12 @@ fn Reader.add_text(edit self, text: Str, at: Position) {
   }
 }
 
-// Reads what follows the <?xml at `at`.
-fn Reader.read_declaration(edit self, at: Position) {
-  claim if succeeds { @cursor.remaining() <= (old @cursor).remaining() }
-
-  if at != (Position {}) {
-    @cursor.findings.error(at, "the XML declaration has to begin the file")
-  }
-
-  // These only look like attributes, and XML allows no reference in them.
-  attributes = @cursor.read_attributes(as_written: true)
-  if not @cursor.eat("?>") { @cursor.stop("expected ?>") }
-  if attributes.get("version")?.value != "1.0" {
-    @cursor.findings.error(at, "the XML declaration has to say version=\"1.0\"")
-  }
-
-  if attributes.keys() != declaration_attributes.filter(name => attributes.has(name)) {
-    @cursor.findings.error(
-      at,
-      "the XML declaration takes only version, encoding and standalone, in order",
-    )
-  }
-
-  if attributes.get("standalone") is some(standalone) and standalone.value is not "yes" | "no" {
-    @cursor.findings.error(standalone.at, "standalone has to be yes or no in the XML declaration")
-  }
-
-  declared = attributes.get("encoding") else return
-  actual = @encoding.label
-  if not declared.value.equals_no_case_ascii(actual) {
-    @cursor.findings.error(
-      declared.at,
-      "the encoding is declared as \"{declared.value}\", but the file is read as {actual}: EPUB allows UTF-8, or UTF-16 with a byte order mark",
-    )
-  }
-}
-
 // Reads what follows the <? at `at`.
 fn Reader.read_instruction(edit self, at: Position) {
   claim if succeeds { @cursor.remaining() <= (old @cursor).remaining() }
 
   name = @cursor.read_name("a name after <?")
-  if name == "xml" { return @read_declaration(at) }
+  if name == "xml" { return declaration.read(edit @cursor, at, @encoding) }
   if name.equals_no_case_ascii("xml") {
     @cursor.findings.error(at, "the XML declaration begins with <?xml, in lower case")
   }
@@ -221,87 +185,20 @@ fn Reader.read_instruction(edit self, at: Position) {
   }
 }
 
-// Skips one piece of the DOCTYPE at `at`: white space, a part whose ] and > close nothing, or else
-// a character. Returns whether it was white space, a comment or a processing instruction.
-fn Reader.skip_doctype_piece(edit self, at: Position) -> Bool {
-  claim if succeeds { @cursor.remaining() < (old @cursor).remaining() }
-
-  if @cursor.eat_white_space() { return true }
-  here = @cursor.position()
-  if @cursor.eat("<!--") {
-    return is_comment(@cursor.read_through("-->", here, "this comment"))
-  }
-
-  if @cursor.eat("<?") {
-    return is_instruction(@cursor.read_through("?>", at, "this DOCTYPE"))
-  }
-
-  match @cursor.input.next() {
-    none => fail Malformed { at, message: "this DOCTYPE is never closed" }
-    some('"') => _ = @cursor.read_through("\"", here, "this quote")
-    some('\'') => _ = @cursor.read_through("'", here, "this quote")
-    some('<') => if @cursor.eat("![") { _ = @cursor.read_through("]]>", at, "this DOCTYPE") }
-    some(_) => {}
-  }
-
-  false
-}
-
-// Skips what follows a [ in the DOCTYPE at `at`, through its ]. Returns whether there was anything
-// but white space, comments and processing instructions.
-fn Reader.skip_brackets(edit self, at: Position) -> Bool {
-  claim if succeeds { @cursor.remaining() <= (old @cursor).remaining() }
-
-  var has_declarations = false
-  while not @cursor.eat("]") {
-    decreases @cursor.remaining()
-
-    if not @skip_doctype_piece(at) { has_declarations = true }
-  }
-
-  has_declarations
-}
-
-// Reads what follows the <!DOCTYPE at `at`. Declarations could change what the document says, and
-// aren't read, so they're refused.
+// Reads what follows the <!DOCTYPE at `at`.
 fn Reader.read_doctype(edit self, at: Position) {
   claim if succeeds { @cursor.remaining() <= (old @cursor).remaining() }
 
-  is_repeated = replace(edit @has_doctype, true)
-  is_late = not @elements.is_empty()
-  if is_late {
-    @cursor.findings.error(at, "a DOCTYPE has to come before the root element")
+  place: doctype.Place = if not @elements.is_empty() {
+    :late
+  } else if @has_doctype {
+    :repeated
+  } else {
+    :first
   }
 
-  is_spaced = @cursor.eat_white_space()
-  has_name = is_name(@cursor.input.eat_until_one_of(doctype_name_ends))
-  @cursor.skip_white_space()
-  is_external = @cursor.eat("SYSTEM") or @cursor.eat("PUBLIC")
-  if is_external {
-    @cursor.findings.error(at, "EPUB doesn't allow this file's DOCTYPE to name an external DTD")
-  }
-
-  var has_declarations = @cursor.eat("[") and @skip_brackets(at), has_junk = false
-  @cursor.skip_white_space()
-  while not @cursor.eat(">") {
-    decreases @cursor.remaining()
-
-    has_junk = true
-    if not @cursor.eat("[") {
-      _ = @skip_doctype_piece(at)
-    } else if @skip_brackets(at) {
-      has_declarations = true
-    }
-  }
-
-  if is_late or is_external { return }
-  if is_repeated {
-    @cursor.findings.error(at, "a file can have only one DOCTYPE")
-  } else if has_declarations {
-    @cursor.findings.error(at, "a DOCTYPE's declarations aren't read, so remove them")
-  } else if has_junk or not (is_spaced and has_name) {
-    @cursor.findings.error(at, "this DOCTYPE is malformed")
-  }
+  @has_doctype = true
+  doctype.read(edit @cursor, at, place)
 }
 
 // Reads one tag, comment, reference or run of text.

@@ -1,9 +1,9 @@
 // Draws DOCTYPEs from the parts that XML gives them, and reads each before the same root.
 import server/scenarios
-import ./commands { expect_findings, with_book }
-import ./findings { Findings }
-import ./samples { container_of, package_with, rootfile }
-import ./xml
+import ../commands { expect_findings, with_book }
+import ../findings { Findings }
+import ../samples { container_of, package_with, rootfile }
+import ../xml
 
 // It has a slip of its own, which shows whether it was checked, and quotes for a stray one to meet.
 const root = `<a b='"' b="'"/>`
