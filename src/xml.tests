@@ -63,6 +63,13 @@ test "XML's five entities stand for their characters" {
   expect root.attributes["b"].value == `&<>"'` and root.text == "&amp;"
 }
 
+test "in a value, a faulty reference stands for itself, and plain white space for a space" {
+  var findings = Findings()
+  document = try parse("<a b='R&D&amp &x;&&lt;\t\r\n&#9;&#13;'/>", edit findings)
+  expect document.elements[0].attributes["b"].value == "R&D&amp &x;&<  \t\r"
+  expect findings.count(:error) == 4
+}
+
 test "a namespace lasts until the end of the element that declares it" {
   document =
     parsed(`<a xmlns="1" xmlns:p="2"><p:b xmlns:p="3"><p:c/></p:b><p:b/><b xmlns=""/><b/></a>`)

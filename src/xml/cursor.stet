@@ -1,8 +1,8 @@
 // A place in an XML file's text, and the pieces that all its kinds of markup are made of.
 import scan
-import ../encoding
 import ../findings { Findings, Position }
 import ../xml { Attribute }
+import ./references
 import ./syntax { is_name, is_name_char, white_space }
 
 // A mistake after which there's no telling what the document means.
@@ -57,45 +57,23 @@ pub fn Cursor.read_through(edit self, end: Str, opened_at: Position, what: Str) 
   inside
 }
 
-table predefined_entity(name: Str) -> Char? {
-  "amp"  => '&'
-  "lt"   => '<'
-  "gt"   => '>'
-  "quot" => '"'
-  "apos" => '\''
-  else   => none
-}
-
-// Reads "#233" or "#xe9".
-fn numbered_char(reference: Str) -> Char? {
-  number = try reference.strip_prefix("#")
-  code = try if number.strip_prefix("x") is some(hex) {
-    hex.parse_digits(16)
-  } else {
-    number.parse_digits(10)
-  }
-
-  c = try Char.of(try u32.of(code))
-  if encoding.is_xml_char(c) { c } else { none }
-}
-
 // Reads what follows the & at `at`. A faulty reference stands for itself.
 pub fn Cursor.read_reference(edit self, at: Position) -> Text {
   claim if succeeds { @remaining() <= (old self).remaining() }
 
-  name: Text = @input.eat_chars_while(c => c == '#' or is_name_char(c))
+  name = references.read_name(edit @input)
   if name.is_empty() or not @eat(";") {
     @findings.error(at, "a & has to be written as &amp;")
     return "&{name}"
   }
 
-  if (predefined_entity(name) else numbered_char(name)) is some(c) { return "{c}" }
+  if references.char_of(name) is some(c) { return "{c}" }
   @findings.error(at, "&{name}; isn't one of XML's five entities, or a character that it allows")
   "&{name};"
 }
 
-// With `as_written`, the value is just what's between the quotes.
-fn Cursor.read_attribute_value(edit self, as_written: Bool) -> Text {
+// Returns just what's between the quotes, and reports any faulty reference there.
+fn Cursor.read_quoted(edit self) -> Text {
   claim if succeeds { @remaining() <= (old self).remaining() }
 
   opened_at = @position()
@@ -108,25 +86,25 @@ fn Cursor.read_attribute_value(edit self, as_written: Bool) -> Text {
   }
 
   start = @input.offset()
-  var value = ""
   loop {
+    decreases @remaining()
+
+    _ = @input.eat_chars_while(c => c != quote and c is not '&' | '<')
+    if @input.peek() != '&' { break }
     at = @position()
-    match @input.next() {
-      none | some('<') => fail Malformed {
-        at: opened_at,
-        message: "this quote isn't closed before the next <",
-      }
-      some(c) if c == quote => break
-      some('&') => value.add(@read_reference(at))
-      some('\t' | '\n') => value.push(' ')
-      some(c) => value.push_char(c)
-    }
+    _ = @input.next()
+    _ = @read_reference(at)
   }
 
-  if as_written { @input.text_since(start).trim_suffix("{quote}") } else { value }
+  written: Text = @input.text_since(start)
+  if @input.next() != quote {
+    fail Malformed { at: opened_at, message: "this quote isn't closed before the next <" }
+  }
+
+  written
 }
 
-pub fn Cursor.read_attributes(edit self, as_written: Bool = false) -> Map<Text, Attribute> {
+pub fn Cursor.read_attributes_as_written(edit self) -> Map<Text, Attribute> {
   claim if succeeds { @remaining() <= (old self).remaining() }
 
   var attributes = Map<Text, Attribute>()
@@ -144,11 +122,20 @@ pub fn Cursor.read_attributes(edit self, as_written: Bool = false) -> Map<Text, 
     @skip_white_space()
     if not @eat("=") { @stop("expected = after the attribute {name}") }
     @skip_white_space()
-    value = @read_attribute_value(as_written)
+    value = @read_quoted()
     if attributes.has(name) {
       @findings.error(at, "the attribute {name} is given twice")
     } else {
       attributes[name] = Attribute { value, at }
     }
   }
+}
+
+pub fn Cursor.read_attributes(edit self) -> Map<Text, Attribute> {
+  claim if succeeds { @remaining() <= (old self).remaining() }
+
+  var attributes = @read_attributes_as_written()
+  for _, edit attribute in attributes { references.decode_value(edit attribute.value) }
+
+  attributes
 }
