@@ -1,5 +1,6 @@
 // Runs every check on a book.
-import ./book { Absence, Book }
+import ./absence { Absence }
+import ./book { Book }
 import ./container
 import ./fallbacks
 import ./findings { Findings, Position }

@@ -1,6 +1,6 @@
 // The hrefs outside the manifest: those of <link>s, and of the references in EPUB 2's <guide>.
+import ./absence { Absence, absence_is_reported, look_up }
 import ./attributes
-import ./book { Absence, absence_is_reported, look_up }
 import ./findings { Findings }
 import ./manifest { Manifest }
 import ./opf { Package }

@@ -1,6 +1,6 @@
 // The manifest's items, and whether their files are there.
+import ./absence { Absence, absence_is_reported, look_up }
 import ./attributes
-import ./book { Absence, absence_is_reported, look_up }
 import ./findings { Findings, excerpt }
 import ./opf { Package }
 import ./urls { Place }
