@@ -32,28 +32,24 @@ fn Book.listing(edit self, folder: Str) -> edit Listing fails io.Error {
   @listings[folder]
 }
 
-// Returns how the disk spells `path`, or none if it lists nothing like it.
-fn Book.actual_spelling(edit self, path: Str) -> Text? {
-  var actual = ""
-  for name in path.split('/') {
-    // If it can't be listed, opening the file tells whether it's there.
-    listing = @listing(actual) catch _ { return none }
-    found: Text = if listing.names.has(name) {
-      name
-    } else {
-      try listing.by_loose_key.get(loose_key(name))?.last()
-    }
+// Which names a search follows, where a folder has several that are alike, such as audio and Audio.
+type Search =
+  | closest     // just one: the exact name if it's there, and otherwise the last
+  | exhaustive  // each of them
 
-    actual = path_in(actual, found)
+fn Listing.for_each_match(self, name: Str, search: Search, follow: fn(Str)) {
+  if search == :closest and @names.has(name) { return follow(name) }
+  alike = @by_loose_key.get(loose_key(name)) else return
+  match search {
+    :closest => if alike.last() is some(found) { follow(found) }
+    :exhaustive => for found in alike { follow(found) }
   }
-
-  actual
 }
 
-// Where there's both an audio and an Audio, `actual_spelling` looks in one, and this in each.
-fn Book.may_have_any_spelling(edit self, path: Str) -> Bool {
-  // Rule 10: it never says no if there was a folder that it couldn't see into.
-  claim if not result {
+// Returns the ways that the disk spells `path`, as far as `search` looks. Fails at a link or a
+// folder that can't be listed, since that could hold anything.
+fn Book.spellings(edit self, path: Str, search: Search) -> List<Text> fails io.Error {
+  claim if succeeds {
     every io.Folder.list_names failed error { error.reason is :not_folder }
   }
 
@@ -61,19 +57,32 @@ fn Book.may_have_any_spelling(edit self, path: Str) -> Bool {
   for name in system.decode_file_name(path.bytes).split('/') {
     var below = List<Text>()
     for folder in spellings {
-      listing = @listing(folder) catch e {
-        // A file holds nothing, but a link or a folder that can't be listed could hold anything.
-        if e.reason is :not_folder { continue }
-        return true
-      }
-
-      alike = listing.by_loose_key.get(loose_key(name)) else continue
-      for found in alike { below.push(path_in(folder, found)) }
+      // A file holds nothing.
+      listing = @listing(folder) catch io.Error { reason: :not_folder, .. } { continue }
+      listing.for_each_match(name, search, found => below.push(path_in(folder, found)))
     }
 
     spellings = below
+    if spellings.is_empty() { break }
   }
 
+  spellings
+}
+
+// A folder that can't be listed gives none, and opening the file then tells whether it's there.
+fn Book.actual_spelling(edit self, path: Str) -> Text? {
+  var spellings = @spellings(path, :closest) catch _ { return none }
+  spellings.pop()
+}
+
+// A folder that can't be listed gives true.
+fn Book.may_have_any_spelling(edit self, path: Str) -> Bool {
+  // Rule 10: it never says no if there was a folder that it couldn't see into.
+  claim if not result {
+    every io.Folder.list_names failed error { error.reason is :not_folder }
+  }
+
+  spellings = @spellings(path, :exhaustive) catch _ { return true }
   not spellings.is_empty()
 }
 
@@ -94,7 +103,7 @@ fn Book.open_file(edit self, path: Str) -> io.File {
   }
 
   name = system.decode_file_name(path.bytes)
-  if @actual_spelling(name) is some(actual) and actual != name { fail Absence.spelled(actual) }
+  if @actual_spelling(path) is some(actual) and actual != name { fail Absence.spelled(actual) }
 
   @folder.open(name) catch e { fail absence_for(e.reason) }
 }
