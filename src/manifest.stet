@@ -1,7 +1,7 @@
 // The manifest's items, and whether their files are there.
 import ./absence { Absence, absence_is_reported, look_up }
 import ./attributes
-import ./findings { Findings, excerpt }
+import ./findings { Findings, Position, excerpt }
 import ./opf { Package }
 import ./urls { Place }
 import ./xml { Attribute, Element }
@@ -126,6 +126,60 @@ fn has_scripted_item(package: Package) -> Bool {
   })
 }
 
+fn read_place(package: Package, href: Attribute, edit findings: Findings) -> Place? {
+  claim result == attributes.target_of(package.path, href)?.place
+  claim findings.keeps(old findings) and (result is not none or findings.has_error(href.at))
+
+  target = try attributes.resolve_url(package.path, "href", href, edit findings)
+  if target.fragment is not none {
+    findings.error(href.at, "href \"{href.value}\" has a fragment, but an item is a whole file")
+  }
+
+  target.place
+}
+
+fn check_packaging(package: Package, path: Str, at: Position, edit findings: Findings) {
+  claim findings.keeps(old findings)
+
+  if path == package.path or path == "mimetype" or path.starts_with("META-INF/") {
+    findings.error(at, "the manifest can't list {path}, which is part of the packaging")
+  }
+}
+
+// Returns whether the book has the file, and reports it otherwise.
+fn check_presence(
+  path: Str,
+  at: Position,
+  absence_of: fn(Str) -> Absence?,
+  edit findings: Findings,
+) -> Bool {
+  absence = look_up(path, absence_of) else return true
+  absence.report(path, at, edit findings)
+  false
+}
+
+fn check_remote(
+  url: Str,
+  href: Attribute,
+  media_type: Str,
+  has_script: Bool,
+  edit findings: Findings,
+) {
+  claim findings.keeps(old findings)
+  claim can_be_remote(media_type) or has_script or findings.has_error(href.at)
+
+  if not urls.has_host(url) {
+    findings.error(href.at, "href \"{href.value}\" names neither a file in the book nor a host")
+  } else if not can_be_remote(media_type) {
+    message = "{url} is remote, which is only for audio, video, fonts and what scripts fetch"
+    if has_script {
+      findings.warning(href.at, message)
+    } else {
+      findings.error(href.at, "{message}, and no item is marked scripted")
+    }
+  }
+}
+
 fn read_item(
   package: Package,
   index: Size,
@@ -159,36 +213,16 @@ fn read_item(
   media_type = read_media_type(element, edit findings)
   var item = Item { element: index, id, media_type, place: none, is_in_book: false }
   href = attributes.required(element, "href", edit findings) else return item
-  target = attributes.resolve_url(package.path, "href", href, edit findings) else return item
-  if target.fragment is not none {
-    findings.error(href.at, "href \"{href.value}\" has a fragment, but an item is a whole file")
-  }
-
-  match target.place {
+  place = read_place(package, href, edit findings) else return item
+  match place {
     :local(path) => {
-      if path == package.path or path == "mimetype" or path.starts_with("META-INF/") {
-        findings.error(href.at, "the manifest can't list {path}, which is part of the packaging")
-      }
-
-      if look_up(path, absence_of) is some(absence) {
-        absence.report(path, href.at, edit findings)
-      } else {
-        item.is_in_book = true
-      }
+      check_packaging(package, path, href.at, edit findings)
+      item.is_in_book = check_presence(path, href.at, absence_of, edit findings)
     }
-    :remote(url) => if not urls.has_host(url) {
-      findings.error(href.at, "href \"{href.value}\" names neither a file in the book nor a host")
-    } else if not can_be_remote(media_type) {
-      message = "{url} is remote, which is only for audio, video, fonts and what scripts fetch"
-      if has_script {
-        findings.warning(href.at, message)
-      } else {
-        findings.error(href.at, "{message}, and no item is marked scripted")
-      }
-    }
+    :remote(url) => check_remote(url, href, media_type, has_script, edit findings)
   }
 
-  item.place = target.place
+  item.place = place
   item
 }
 
