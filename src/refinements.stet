@@ -5,7 +5,7 @@ import ./findings { Findings, excerpt }
 import ./manifest { Manifest }
 import ./opf { Package }
 import ./resolved { Links }
-import ./urls { Place }
+import ./urls { Place, Target }
 import ./xml { Attribute, Element }
 
 // The id that `refines` names, if it's a URL into the package document itself.
@@ -52,7 +52,32 @@ pub spec fn cycles_are_rejected(package: Package, chains: Chains, findings: Find
 // An entry refines an element of the package document, or else a file that the manifest lists.
 pub type Subject = element(Size) | resource(Place)
 
-fn find_subject(
+// Returns the id that `target` asks for, if it's in the package document itself.
+fn id_in(package: Package, target: Target) -> Str? {
+  if target.place == :local(package.path) and target.fragment is some(id) { id } else { none }
+}
+
+fn subject_at(package: Package, manifest: Manifest, target: Target) -> Subject? {
+  if id_in(package, target) is some(id) { return :element(try package.ids.get(id)) }
+  if manifest.by_place.has(target.place) { :resource(target.place) } else { none }
+}
+
+// Returns none if `refines` leads nowhere, which is for `follow` to report.
+pub fn subject_of(package: Package, manifest: Manifest, refines: Attribute) -> Subject? {
+  target = urls.resolve(package.path, refines.value) catch _ { return none }
+  subject_at(package, manifest, target)
+}
+
+fn why_not_found(package: Package, url: Str, target: Target) -> Text {
+  if id_in(package, target) is not none { return "refines \"{url}\" names no element" }
+  var message = "refines \"{url}\" names no file in the manifest"
+  if package.ids.has(url) { message.add(": to name the element, write \"#{url}\"") }
+
+  message
+}
+
+// Returns what `subject_of` does, and reports whatever is wrong with `refines`.
+fn check_subject(
   package: Package,
   manifest: Manifest,
   refines: Attribute,
@@ -68,26 +93,12 @@ fn find_subject(
   }
 
   target = try attributes.resolve_url(package.path, "refines", refines, edit findings)
-  if target.place == :local(package.path) and target.fragment is some(id) {
-    if package.ids.get(id) is some(index) { return :element(index) }
-    findings.error(refines.at, "refines \"{refines.value}\" names no element")
-    return none
+  subject = subject_at(package, manifest, target)
+  if subject is none {
+    findings.error(refines.at, why_not_found(package, refines.value, target))
   }
 
-  if manifest.by_place.has(target.place) { return :resource(target.place) }
-  var message = "refines \"{refines.value}\" names no file in the manifest"
-  if package.ids.has(refines.value) {
-    message.add(": to name the element, write \"#{refines.value}\"")
-  }
-
-  findings.error(refines.at, message)
-  none
-}
-
-// Returns none if `refines` leads nowhere, which is for `follow` to report.
-pub fn subject_of(package: Package, manifest: Manifest, refines: Attribute) -> Subject? {
-  var unreported = Findings()
-  find_subject(package, manifest, refines, edit unreported)
+  subject
 }
 
 // Gives `role "aut"` for a <meta>, and `dc:creator "Ann"` or `item "one.xhtml"` for other elements.
@@ -130,7 +141,7 @@ pub fn follow(
     }
 
     var subject = "not found"
-    match find_subject(package, manifest, refines, edit findings) {
+    match check_subject(package, manifest, refines, edit findings) {
       some(:element(refined)) => {
         next[index] = refined
         subject = descriptions[refined]
