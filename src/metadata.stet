@@ -53,9 +53,7 @@ fn check_entry(package: Package, element: Element, edit findings: Findings) {
 
 // One that refines something is the date of that thing, and not of the book.
 fn is_modified_date(element: Element) -> Bool {
-  element.is_named(opf.namespace, "meta")
-    and element.attribute("property")?.value == "dcterms:modified"
-    and not element.attributes.has("refines")
+  property_of(element) == "dcterms:modified" and not element.attributes.has("refines")
 }
 
 fn check_modified_date(

@@ -103,6 +103,8 @@ fn why_unreadable(package: Package, item: Item) -> Text {
   "spine entry \"{item.id}\" is unreadable: {reason}, and {rest}"
 }
 
+// This is a function so that a claim in `check` can name its calls, and say that no readable entry
+// gets this error.
 fn report_unreadable(
   package: Package,
   items: [Item],
