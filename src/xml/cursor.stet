@@ -3,7 +3,7 @@ import scan
 import ../findings { Findings, Position }
 import ../xml { Attribute }
 import ./references
-import ./syntax { is_name, is_name_char, white_space }
+import ./syntax { is_name, is_name_char, is_white_space, white_space }
 
 // A mistake after which there's no telling what the document means.
 pub data Malformed { at: Position, message: Text }
@@ -21,7 +21,7 @@ pub fn Cursor.new(text: Str, take findings: Findings) -> Cursor {
 
 pub fn Cursor.remaining(self) -> Size { @input.remaining() }
 
-pub fn Cursor.eat(edit self, text: Str) -> Bool { @input.eat(text) }
+pub inline fn Cursor.eat(edit self, text: Str) -> Bool { @input.eat(text) }
 
 pub fn Cursor.skip_white_space(edit self) { @input.skip_while(white_space) }
 
@@ -61,7 +61,7 @@ pub fn Cursor.read_through(edit self, end: Str, opened_at: Position, what: Str) 
 pub fn Cursor.read_reference(edit self, at: Position) -> Text {
   claim if succeeds { @remaining() <= (old self).remaining() }
 
-  name = references.read_name(edit @input)
+  name = @input.eat_chars_while(c => c == '#' or is_name_char(c))
   if name.is_empty() or not @eat(";") {
     @findings.error(at, "a & has to be written as &amp;")
     return "&{name}"
@@ -72,39 +72,72 @@ pub fn Cursor.read_reference(edit self, at: Position) -> Text {
   "&{name};"
 }
 
-// Returns just what's between the quotes, and reports any faulty reference there.
-fn Cursor.read_quoted(edit self) -> Text {
+// The quotation mark that opened a value.
+type Quote { mark: Char, at: Position }
+
+fn Cursor.open_quote(edit self) -> Quote {
+  at = @position()
+  if @eat("\"") { return Quote { mark: '"', at } }
+  if @eat("'") { return Quote { mark: '\'', at } }
+  @stop("expected a value in quotes")
+}
+
+// Reads a value's next character. Returns none if that closes it.
+fn Cursor.next_in(edit self, quote: Quote) -> Char? {
+  claim if succeeds { @remaining() < (old self).remaining() }
+
+  match @input.next() {
+    none | some('<') => fail Malformed {
+      at: quote.at,
+      message: "this quote isn't closed before the next <",
+    }
+    some(c) => if c == quote.mark { none } else { c }
+  }
+}
+
+const plain_run_ends = ascii_set_where(c => c is '"' | '\'' | '<' | '&' or white_space.has(c))
+
+// Reads a value in quotes. References become their characters, and plain white space becomes
+// spaces.
+pub fn Cursor.read_value(edit self) -> Text {
   claim if succeeds { @remaining() <= (old self).remaining() }
 
-  opened_at = @position()
-  quote: Char = if @eat("\"") {
-    '"'
-  } else if @eat("'") {
-    '\''
-  } else {
-    @stop("expected a value in quotes")
-  }
+  quote = @open_quote()
+  var value = ""
+  loop {
+    decreases @remaining()
 
+    value.add(@input.eat_until_one_of(plain_run_ends))
+    at = @position()
+    match @next_in(quote) {
+      none => return value
+      some('&') => value.add(@read_reference(at))
+      some(c) => value.push_char(if is_white_space(c) { ' ' } else { c })
+    }
+  }
+}
+
+// Returns just what's between the quotes. A faulty reference there is reported all the same.
+pub fn Cursor.read_value_as_written(edit self) -> Text {
+  claim if succeeds { @remaining() <= (old self).remaining() }
+
+  quote = @open_quote()
   start = @input.offset()
   loop {
     decreases @remaining()
 
-    _ = @input.eat_chars_while(c => c != quote and c is not '&' | '<')
-    if @input.peek() != '&' { break }
     at = @position()
-    _ = @input.next()
-    _ = @read_reference(at)
+    c = @next_in(quote) else break
+    if c == '&' { _ = @read_reference(at) }
   }
 
-  written: Text = @input.text_since(start)
-  if @input.next() != quote {
-    fail Malformed { at: opened_at, message: "this quote isn't closed before the next <" }
-  }
-
-  written
+  @input.text_since(start).trim_suffix("{quote.mark}")
 }
 
-pub fn Cursor.read_attributes_as_written(edit self) -> Map<Text, Attribute> {
+pub fn Cursor.read_attributes(
+  edit self,
+  read_value: fn(edit Cursor) -> Text fails Malformed,
+) -> Map<Text, Attribute> {
   claim if succeeds { @remaining() <= (old self).remaining() }
 
   var attributes = Map<Text, Attribute>()
@@ -122,20 +155,11 @@ pub fn Cursor.read_attributes_as_written(edit self) -> Map<Text, Attribute> {
     @skip_white_space()
     if not @eat("=") { @stop("expected = after the attribute {name}") }
     @skip_white_space()
-    value = @read_quoted()
+    value = read_value(edit self)
     if attributes.has(name) {
       @findings.error(at, "the attribute {name} is given twice")
     } else {
       attributes[name] = Attribute { value, at }
     }
   }
-}
-
-pub fn Cursor.read_attributes(edit self) -> Map<Text, Attribute> {
-  claim if succeeds { @remaining() <= (old self).remaining() }
-
-  var attributes = @read_attributes_as_written()
-  for _, edit attribute in attributes { references.decode_value(edit attribute.value) }
-
-  attributes
 }

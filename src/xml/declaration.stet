@@ -14,7 +14,7 @@ pub fn read(edit cursor: Cursor, at: Position, encoding: Encoding) {
   }
 
   // These only look like attributes, and XML allows no reference in them.
-  attributes = cursor.read_attributes_as_written()
+  attributes = cursor.read_attributes(Cursor.read_value_as_written)
   if not cursor.eat("?>") { cursor.stop("expected ?>") }
   if attributes.get("version")?.value != "1.0" {
     cursor.findings.error(at, "the XML declaration has to say version=\"1.0\"")

@@ -2,7 +2,7 @@
 // they're refused (rule 7).
 import ../findings { Position }
 import ./cursor { Cursor, Malformed }
-import ./syntax { is_comment, is_instruction, is_name, white_space }
+import ./syntax { is_comment, is_instruction, is_name, is_white_space, white_space }
 
 // Where a DOCTYPE stands in its file. One that's late comes after the root's start tag.
 pub type Place = first | repeated | late
@@ -10,14 +10,15 @@ pub type Place = first | repeated | late
 // The worst of what follows a DOCTYPE's name.
 type Rest = harmless | junk | declarations
 
+const punctuation = ascii_set("\"'<>[]")
 const name_ends = ascii_set_where(c => white_space.has(c) or c is '[' | '<' | '>')
 
-// Skips one piece of the DOCTYPE at `at`: white space, a part whose ] and > close nothing, or else
-// a character. Returns whether it was white space, a comment or a processing instruction.
+// Skips one piece of the DOCTYPE at `at`: a space, a part whose ] and > close nothing, or other
+// text up to any punctuation. Returns whether it was white space, a comment or a processing
+// instruction.
 fn skip_piece(edit cursor: Cursor, at: Position) -> Bool {
   claim if succeeds { cursor.remaining() < (old cursor).remaining() }
 
-  if cursor.eat_white_space() { return true }
   here = cursor.position()
   if cursor.eat("<!--") {
     return is_comment(cursor.read_through("-->", here, "this comment"))
@@ -32,7 +33,8 @@ fn skip_piece(edit cursor: Cursor, at: Position) -> Bool {
     some('"') => _ = cursor.read_through("\"", here, "this quote")
     some('\'') => _ = cursor.read_through("'", here, "this quote")
     some('<') => if cursor.eat("![") { _ = cursor.read_through("]]>", at, "this DOCTYPE") }
-    some(_) => {}
+    some(c) if is_white_space(c) => return true
+    some(_) => _ = cursor.input.eat_until_one_of(punctuation)
   }
 
   false

@@ -51,7 +51,7 @@ fn Reader.read_start_tag(edit self, at: Position) {
     fail Malformed { at, message: "<{tag}> comes after the end of the root element" }
   }
 
-  attributes = @cursor.read_attributes()
+  attributes = @cursor.read_attributes(Cursor.read_value)
   for name, attribute in attributes {
     prefix = declared_prefix(name) else continue
     if attribute.value.is_empty() and not prefix.is_empty() {

@@ -4,6 +4,8 @@
 // text or a value can have one that's written as &#13;.
 pub const white_space = ascii_set(" \t\n\r")
 
+pub fn is_white_space(c: Char) -> Bool { u8.of(Int(c)) is some(byte) and white_space.has(byte) }
+
 fn is_name_start(c: Char) -> Bool { c is 'a'..='z' | 'A'..='Z' | '_' or is_wide_name_start(c) }
 
 fn is_wide_name_start(c: Char) -> Bool {
