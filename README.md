@@ -40,13 +40,19 @@ It exits with 0 if there are no errors (warnings are allowed), 1 if there are, 2
 is wrong or the folder can't be opened, and 3 if the report couldn't be written.
 
 ## Files that haven't arrived yet
-    tmp/main --pending EPUB/cover.jpg --pending EPUB/audio/ book
-
 `--pending PATH` names a file that you're waiting for, and may be given any number of times. If an item's or
-a link's `href` names that file and it doesn't exist, the error becomes a warning:
+a link's `href` names that file and it doesn't exist, the error becomes a warning. The book in
+examples/harbor still lacks its cover and a recording:
 
-    EPUB/package.opf:10:18: warning: the file EPUB/cover.jpg is pending
+    tmp/main -q --pending EPUB/cover.jpg --pending EPUB/audio/ examples/harbor
 
+That prints:
+
+    EPUB/package.opf:11:22: warning: the file EPUB/cover.jpg is pending
+    EPUB/package.opf:12:22: warning: the file EPUB/audio/gulls.mp3 is pending
+    Passed: 0 errors, 2 warnings
+
+These are the option's rules:
 - Write PATH as the report does, from the book's folder. It's compared exactly, so case matters, and escapes,
   `*`, `.` and `..` mean nothing special. One that ends with `/` covers every path below it, at any depth.
 - A PATH that covers nothing, or only files that have arrived, changes nothing.

@@ -18,11 +18,20 @@ expect_text() {
   grep -qF -- "$2" "$1" || { echo "expected '$2' in $1, but got: $(cat "$1")"; exit 1; }
 }
 
-example=$(dirname "$0")/../examples/tides
+examples=$(dirname "$0")/../examples
+example=$examples/tides
 expect_exit 1 "$PROGRAM" "$example"
 diff "$example.txt" out
 
-# With its three mistakes mended, the example passes.
+# README.md's example of --pending.
+expect_exit 0 "$PROGRAM" -q --pending EPUB/cover.jpg --pending EPUB/audio/ "$examples/harbor"
+diff - out <<END
+EPUB/package.opf:11:22: warning: the file EPUB/cover.jpg is pending
+EPUB/package.opf:12:22: warning: the file EPUB/audio/gulls.mp3 is pending
+Passed: 0 errors, 2 warnings
+END
+
+# With its three mistakes mended, the first example passes.
 cp -R "$example" book
 sed -e 's/Chapter1/chapter1/' -e 's/#editor/#author/' -e 's/fallback="notes"/fallback="one"/' \
   "$example/EPUB/package.opf" > book/EPUB/package.opf
