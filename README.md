@@ -1,14 +1,19 @@
 # opfcheck
 
-Checks the package document of an unpacked EPUB 3.3 book. It shows where the spine, the fallbacks and
-the metadata refinements lead, and reports cycles, broken references and unreadable spine entries,
-each with its file, line and column.
+opfcheck is a command that a production editor runs on an unpacked EPUB 3.3 book, before sending it to stores.
+It reads the book's package document, which is the XML file that holds the metadata, lists the book's files
+(the manifest) and gives their reading order (the spine). It shows where the spine, the fallbacks and the
+metadata refinements lead. Then it reports cycles, broken references, unreadable spine entries and other
+faults, each with its file, line and column.
 
-    stet build                  # writes the program to tmp/main
-    tmp/main examples/tides     # the folder that holds META-INF
-    tmp/main -q examples/tides  # only the faults
+## Checking a book
+Build the program, and give it the folder that holds the book's META-INF. With `-q`, it prints only the faults.
 
-That example has three mistakes, and prints:
+    stet build
+    tmp/main examples/tides
+    tmp/main -q examples/tides
+
+That book has three mistakes. Without `-q`, the checker prints:
 
     Reading order in EPUB/package.opf
       1. nav -> EPUB/nav.xhtml
@@ -68,126 +73,162 @@ These are the option's rules:
 - **Container:** META-INF/container.xml leads to each package document. `<container>` may directly hold only
   `<rootfiles>` and `<links>`, and `<rootfiles>` only `<rootfile>`. An element in another namespace is
   allowed too, but one in no namespace isn't.
-- **XML:** well-formedness, in UTF-8 or UTF-16. It reads on past slips such as a bare `&`, but a
-  mistake in a tag or in the nesting ends the check of that file.
-- **DOCTYPE:** at most one in a file, before the root. It can have only a name, and then optionally `[ ]`
+- **XML:** Each file is well formed, and in UTF-8 or UTF-16. The checker reads on past slips such as a bare `&`,
+  but a mistake in a tag or in the nesting ends the check of that file.
+- **DOCTYPE:** A file has at most one, before the root. It can have only a name, and then optionally `[ ]`
   that holds white space, comments and processing instructions.
-- **Package:** the version, the sections and their order, valid and unique ids, and `unique-identifier`.
+- **Package:** The version is 3.0, the sections are there and in order, the ids are valid and unique, and
+  `unique-identifier` names an identifier.
   An `<item>`, `<itemref>` or `<reference>` outside its place is an error, and so is text between entries,
   here or in the container. Only spaces, tabs and line ends may stand there, so a no-break space can't.
-- **Metadata:** an identifier, a title, a language and one `dcterms:modified`. In collections too: no
-  empty values, no element inside a value (write `&lt;p&gt;`, or use CDATA), `refines` and its cycles, and
-  the files that `<link>`s name.
-- **Manifest:** each item's attributes, and that its file is readable, in the book and listed once;
-  `fallback` and its cycles; `media-overlay`; the `nav` and `cover-image` items. A remote item that isn't
-  audio, video or a font is an error, or just a warning if some item is marked `scripted`.
-- **Spine:** each entry's item, or one along its fallback chain, is an existing XHTML or SVG document
-  by its declared media type; no item is repeated; at least one entry is linear.
-- **Prefixes:** the package's `prefix` is pairs such as `ex: https://example.org/`. Any prefix in a
+- **Metadata:** There's an identifier, a title, a language and one `dcterms:modified`. Each Dublin Core element,
+  and each `<meta>` but EPUB 2's, has a value with no element inside it (write `&lt;p&gt;`, or use CDATA).
+  Each `refines` names something and is in no cycle, and each `<link>`'s file exists. The rules on values,
+  `refines` and links hold in collections too.
+- **Manifest:** Each item has the attributes that it needs, and its file is readable, in the book and listed
+  once. Each `fallback` and `media-overlay` names an item, and no fallback is in a cycle. One item is the `nav`,
+  and at most one is the `cover-image`. A remote item that isn't audio, video or a font is an error, or just a
+  warning if some item is marked `scripted`.
+- **Spine:** Each entry's item, or one along its fallback chain, is an existing XHTML or SVG document
+  by its declared media type. No item is repeated, and at least one entry is linear.
+- **Prefixes:** The package's `prefix` is pairs such as `ex: https://example.org/`. Any prefix in a
   `property`, `properties`, `scheme` or `rel` is declared there, or is one that EPUB reserves.
-- **Names:** a meta's, item's or itemref's property that has no prefix, or the prefix `rendition`, is one
+- **Names:** A meta's, item's or itemref's property that has no prefix, or the prefix `rendition`, is one
   that EPUB 3.3 lists for that element. None holds white space or ends with a colon.
 - **Fixed layout:** `rendition:layout`, `orientation`, `spread` and `flow` have one of their values, refine
   nothing, and are given at most once in each metadata. An itemref doesn't give two values for one of
   them, or two page sides.
-- **What refines what:** a `role`, `title-type`, `identifier-type`, `authority`, `term`, `source-of` or
+- **What refines what:** A `role`, `title-type`, `identifier-type`, `authority`, `term`, `source-of` or
   `collection-type` directly refines an element of the kind that it's for.
-- **Left over from EPUB 2:** the spine's `toc`, the `<guide>` and `<meta name="cover">`.
+- **Left over from EPUB 2:** The spine's `toc`, the `<guide>` and `<meta name="cover">` lead to items.
 
 ## What's left out
-- Archives: unpack the book first. Nor are `mimetype`, encryption.xml, signatures or the characters in
-  file names checked.
-- The chapters' own markup, and the contents of every other resource. So it doesn't notice a file that
-  isn't of its declared type, an image that needs a fallback, or a file that the manifest doesn't list.
-- Remote resources, which are never fetched.
-- EPUB's extensions, such as dictionaries. **Their names are refused,** as in `properties="dictionary"`.
-- Other vocabularies: which names a prefix other than `rendition` has, the URLs in `prefix`, the values of
-  other properties (viewports, durations, roles), which words a link's `rel` and `properties` may have, a
-  link's media type, language tags, text and page direction, and the syntax of identifiers.
-- The rules of `<collection>`, `<bindings>` and the container's `<links>`, the rest of the package's schema,
-  and EPUB 2 packages.
-- DTDs. A DOCTYPE's declarations aren't read, so they're an error, and so is using an entity that they
+- It doesn't read archives, so unpack the book first. Nor does it check `mimetype`, encryption.xml, signatures
+  or the characters in file names.
+- It doesn't read the chapters' own markup, or the contents of any other resource. So it doesn't notice a file
+  that isn't of its declared type, an image that needs a fallback, or a file that the manifest doesn't list.
+- It never fetches a remote resource.
+- It doesn't know EPUB's extensions, such as dictionaries. **Their names are refused,** as in
+  `properties="dictionary"`.
+- It doesn't know other vocabularies. So it doesn't check which names a prefix other than `rendition` has, the
+  URLs in `prefix`, the values of other properties (viewports, durations, roles), which words a link's `rel` and
+  `properties` may have, a link's media type, language tags, text and page direction, or identifiers' syntax.
+- It doesn't check the rules of `<collection>`, `<bindings>` and the container's `<links>`, the rest of the
+  package's schema, or EPUB 2 packages.
+- It doesn't read DTDs. So a DOCTYPE's declarations are an error, and so is using an entity that they
   declare. **This refuses some books that EPUB allows.** To have one pass, remove the declarations, and
   write out their entities and default attributes.
-- XML's finer rules on namespaces, such as that the reserved ones can't be bound again.
+- It doesn't check XML's finer rules on namespaces, such as that the reserved ones can't be bound again.
 
-## What's proved, and what's only tested
-The proofs take one package document at a time, once its XML has been read. `check_contents` in
-src/checker.stet states the main ones. They share these limits:
-- They trust the answer to "is this file there, and if not, why?". Getting that answer right for each `href`
-  is only tested.
-- They cover only EPUB's own elements and attributes. An `<item>` in another namespace isn't an item, and
-  `opf:fallback` isn't a fallback.
-- A `#fragment` in another file isn't followed, so a cycle that runs through two packages isn't found.
+A book can also pass with these faults, so look out for them yourself:
+- An empty chapter file counts as existing.
+- Two items whose files differ only in case both pass, though some disks can hold only one of the files.
+- A file that came under a mangled name, such as `a%20b.mp3` on the disk for `href="a%20b.mp3"`, stays pending.
+  That `href` names `a b.mp3`.
+- A remote item's host may be any text, as in `https://{{host}}/a.mp3`.
+- Text, a broken `href` or a misspelled rootfile inside the container's `<links>` isn't noticed.
+- EPUB 2's `<meta>` needs no value, so one that's closed too late can hide a second `dcterms:modified`.
 
-Proved:
-- **Chains.** The fallbacks and refinements that are followed are just those that the attributes give,
-  `<link>`s included. If an id is repeated, a fallback leads to the first item that has it, and a refinement
-  to the first element.
-- **No entry is skipped.** Each `<item>`, `<itemref>` and `<reference>` is either directly inside its
-  section, where the rules below apply to it, or is an error.
-- **No stray text or markup.** An element that can't hold text is an error if it has any but spaces, tabs and
-  line ends, in a package or the container. Which elements those are is only tested. A Dublin Core element,
-  or any `<meta>` but EPUB 2's, is an error if it holds an element.
-- **No misspelled rootfile.** A container has an error if its `<container>` or a `<rootfiles>` directly holds
-  an element that doesn't belong there, or a `<rootfile>` directly holds one that has a `full-path`. Elements
-  in other namespaces are let through. That a sound container gets no error is only tested.
-- **The spine.** An entry that names an item is reported as unreadable exactly when neither that item nor
-  any along its chain is declared as XHTML or SVG and has its file in the book. A remote file doesn't count.
-- **The very file.** A file counts as in the book only under the exact path that its `href` gives. It's proved
-  that the search of the book's folder finds a file only by opening the path that it was given. That it's
-  given the right path, and stays exact on a disk that ignores case, isn't proved.
-- **Cycles.** Each one is reported as an error, once, at one of its members, with a message that's made
-  from exactly its members, in order. Nothing else is reported as a cycle.
-- **Broken references.** Whatever else is wrong in the package, there's an error at each of these, and it
-  removes no other finding:
-  - an `idref`, `fallback`, `refines`, `media-overlay` or `toc` that names nothing
-  - an item's or link's `href` that can't be resolved, or whose local file is lacking and isn't pending
-  - an `href` in the guide that names no file in the manifest
-  - a `unique-identifier` that no `<dc:identifier>` has as its id, if there's a `<metadata>`
-- **Pending files.** A file is pending exactly when a PATH covers it, it was found to be missing, and the
-  search for other spellings ruled them out. It never does if it tried a folder and couldn't list it. That it
-  tries every spelling, and can't list a link, is only tested. Each item's or link's `href` that names a pending
-  file gets the warning. That the warning replaces the error, so that the book can pass, is only tested.
-- **Remote items.** Unless an item in the same manifest is marked `scripted`, there's an error at the `href`
-  of each remote item that isn't audio, video or a font. Which media types those are is only tested.
-- **Names.** The prefixes that count as declared are just the reserved ones and those that `prefix` pairs
-  with a URL. Each name that's undeclared, or unknown where it stands, has an error at its attribute. The
-  check of a name reports nothing if it's declared and known. Which characters a prefix may have is only tested.
-- **Names, settings and what refines what** are checked without removing any other finding.
-- **The verdict.** Once the report is written, the exit code is 0 if it holds no error, and 1 otherwise. With 0,
-  every package document that was found in the container was checked, and there was at least one. None has
-  a cycle or an unreadable spine entry.
-- **Every fault is shown.** Each finding that reaches the report is printed, with or without `-q`. The errors
-  above do reach it. That those in the XML, the version, the sections and the ids do is only tested.
-- **No hangs or crashes.** Checking a book and building the report never panic. Every loop that doesn't wait
-  for the disk comes to an end. Those that do aren't proved, but each just goes through a list or a path's
-  names. This supposes that the disk answers and memory doesn't run out, and sets no limit on the time.
+## What's proved
+A proof covers every book, while a test covers only the books that were tried. `stet prove --thorough` checks
+the proofs, and `check_contents` in src/checker.stet states the main ones.
 
-Only tested:
-- What the proofs start from: reading the XML and its positions, finding the container's rootfiles,
-  resolving a URL and telling whether it's remote, and dropping a media type's case and parameters.
-- Looking a file up: asking for the right path, finding other spellings, and telling why it can't be opened.
-  Twenty names that differ in case, escapes, accents or folder are each tried as the only file, and as the
-  only one that's missing. Generated trees of files, links and locked folders are compared with a plain model.
-- What's printed: each finding's line and column, that it has a whole line to itself, the count in the last
-  line, and the messages' words, including the names in a cycle.
-- The list of links, including that the document shown for an entry is the first along its chain.
-- That the PATHs are those on the command line, and a pending file's place in the report.
-- The rules on DOCTYPEs. Generated ones are compared with the grammar above.
-- That the XML declaration's values count as written.
-- The error for words left over in `prefix`, the settings' metas, an itemref's conflicts, what has to refine
-  what, and the order of errors at one position. Generated prefixes and itemrefs are compared with plain
-  models. Every listed name, and names that are nearly one, are tried on each kind of element.
-- That a sound reference gets no error, and that a scripted item makes a remote image just a warning.
+The proofs take one document at a time, once its XML has been read. They rely on the steps under
+[What's only tested](#whats-only-tested), such as finding out whether a file is there. They cover only EPUB's
+own elements and attributes, so an `<item>` in another namespace isn't an item, and `opf:fallback` isn't a
+fallback. A `#fragment` in another file isn't followed, so a cycle that runs through two packages isn't found.
+
+### The spine and cycles
+- An entry that names an item is reported as unreadable exactly when neither that item nor any along its chain
+  is declared as XHTML or SVG and has its file in the book. A remote file doesn't count.
+- The fallbacks and refinements that are followed are just those that the attributes give, `<link>`s included.
+  If an id is repeated, a fallback leads to the first item that has it, and a refinement to the first element.
+- Each cycle is reported as an error, once, at one of its members, with a message that's made from exactly its
+  members, in order. Nothing else is reported as a cycle.
+
+### Broken references
+Whatever else is wrong in the package, each of these gets an error, which removes no other finding:
+- An `idref`, `fallback`, `refines`, `media-overlay` or `toc` names nothing.
+- An item's or link's `href` can't be resolved, or its local file is lacking and isn't pending.
+- An `href` in the guide names no file in the manifest.
+- There's a `<metadata>`, but no `<dc:identifier>` has the id that `unique-identifier` gives.
+
+### Files
+- The search of the book's folder finds a file only by opening the exact path that it was given.
+- A file is pending exactly when a PATH covers it, it was found to be missing, and the search for other
+  spellings ruled them out. That search never rules them out if it tried a folder and couldn't list it.
+- Each item's or link's `href` that names a pending file gets the warning.
+- Unless an item in the same manifest is marked `scripted`, there's an error at the `href` of each remote item
+  that isn't audio, video or a font.
+
+### What stands where
+- Each `<item>`, `<itemref>` and `<reference>` is either directly inside its section, where the other rules
+  apply to it, or is an error.
+- An element that can't hold text is an error if it has any but spaces, tabs and line ends, in a package or
+  the container.
+- A Dublin Core element, or any `<meta>` but EPUB 2's, is an error if it holds an element.
+- A container has an error if its `<container>` or a `<rootfiles>` directly holds an element that doesn't belong
+  there, or a `<rootfile>` directly holds one that has a `full-path`. Elements in other namespaces are let through.
+
+### Names
+- The prefixes that count as declared are just the reserved ones and those that `prefix` pairs with a URL.
+- Each name that's undeclared, or unknown where it stands, has an error at its attribute. The check of a name
+  reports nothing if it's declared and known.
+- The checks of names, settings and what refines what remove no other finding.
+
+### The report and the verdict
+- Once the report is written, the exit code is 0 if it holds no error, and 1 otherwise.
+- With 0, every package document that was found in the container was checked, and there was at least one. None
+  has a cycle or an unreadable spine entry.
+- Each finding that reaches the report is printed, with or without `-q`. The errors above do reach it.
+
+### No hangs or crashes
+Checking a book and building the report never panic, and every loop that doesn't wait for the disk comes to an
+end. This supposes that the disk answers and memory doesn't run out, and sets no limit on the time.
+
+## What's only tested
+`stet test --thorough --scripts` runs the tests.
+
+### Steps that the proofs rely on
+- The XML is read correctly, with its positions, and the container's rootfiles are found.
+- A URL is resolved correctly, and is found to be local or remote. A media type loses its case and parameters.
+- Each file is looked up by the right path, and the right reason is given if it can't be opened. Twenty names
+  that differ in case, escapes, accents or folder are each tried as the only file, and as the only one that's
+  missing. That the lookup stays exact on a disk that ignores case isn't proved, and no such disk is tried.
+- The search for other spellings tries every one, and can't list a link. Generated trees of files, links and
+  locked folders are compared with a plain model.
+- The checker knows which elements can't hold text, which media types are audio, video or fonts, and which
+  characters a prefix may have.
+
+### Sound books pass
+- A sound container or reference gets no error, and a scripted item makes a remote image just a warning.
   Generated books are compared with a plain model.
-- Every other check above. To see that none of their faults hides another, 56 faults are tried alone, in
-  every pair, all at once and in random mixes.
-- Speed: a chain of 100,000 links takes about half a second.
+- The PATHs are those on the command line. A pending file's warning replaces its error, and stands in its place
+  in the report, so that the book can pass.
 
-Checked by the compiler: no check asks for the count or the list of what has been found so far, and only
+### What's printed
+- Errors in the XML, the version, the sections and the ids reach the report.
+- Each finding has a whole line to itself, with the right position and words, including the names in a cycle.
+  The count in the last line is right.
+- The list of links is right, and the document shown for an entry is the first along its chain.
+
+### The other checks
+- DOCTYPEs are held to the grammar above, which generated ones are compared with. The XML declaration's values
+  count as written.
+- There are errors for words left over in `prefix`, faulty settings, an itemref's conflicts and a meta that
+  refines the wrong thing, and the errors at one position come in order. Generated prefixes and itemrefs are
+  compared with plain models. Every listed name, and names that are nearly one, are tried on each kind of element.
+- Every other check under "What it checks" is only tested too. To see that none of their faults hides another,
+  56 faults are tried alone, in every pair, all at once and in random mixes.
+
+### Time
+- The loops that wait for the disk come to an end. Each just goes through a list or a path's names.
+- A chain of 100,000 links takes about half a second.
+
+## What Stet enforces
+The compiler checks that no check asks for the count or the list of what has been found so far, and that only
 the checks of fallbacks and refinements report cycles. Those of names, settings and what refines what
 aren't given the list of links, so they can't change it.
 
-Enforced at run time, by the limits in package.stet: it writes no file, uses no network, and reads only
+At run time, the limits in package.stet ensure that the checker writes no file, uses no network, and reads only
 the folder that it's given.
