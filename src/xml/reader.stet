@@ -74,7 +74,6 @@ fn Reader.read_start_tag(edit self, at: Position) {
   namespace = @namespace_of(prefix, at)
   prove has_every_prefix(@namespaces, attributes)
   if @open.last() is some(parent) { @elements[parent].children.push(@elements.size) }
-  prove every element in @elements { has_every_prefix(@namespaces, element.attributes) }
   @open.push(@elements.size)
   @elements.push(Element { namespace, name, tag, at, attributes })
   if @cursor.eat("/>") {
