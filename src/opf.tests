@@ -96,6 +96,7 @@ fn is_grammatical(tags: [Tag]) -> Bool {
 }
 
 test "a package's sections pass exactly when EPUB's grammar allows them" {
+  set_time_limit(120s)  // It runs every check on some 27,000 packages.
   sound: List<Tag> = [:metadata, :manifest, :spine]
   var tags = copy sound
   for _ in 0..each(0..=3) { tags.insert(each(0..=tags.size), each(Tag.all)) }
