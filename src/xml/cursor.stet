@@ -83,7 +83,7 @@ fn Cursor.open_quote(edit self) -> Quote {
 }
 
 // Reads a value's next character. Returns none if that closes it.
-fn Cursor.next_in(edit self, quote: Quote) -> Char? {
+inline fn Cursor.next_in(edit self, quote: Quote) -> Char? {
   claim if succeeds { @remaining() < (old self).remaining() }
 
   match @input.next() {
@@ -95,8 +95,6 @@ fn Cursor.next_in(edit self, quote: Quote) -> Char? {
   }
 }
 
-const plain_run_ends = ascii_set_where(c => c is '"' | '\'' | '<' | '&' or white_space.has(c))
-
 // Reads a value in quotes. References become their characters, and plain white space becomes
 // spaces.
 pub fn Cursor.read_value(edit self) -> Text {
@@ -107,12 +105,13 @@ pub fn Cursor.read_value(edit self) -> Text {
   loop {
     decreases @remaining()
 
-    value.add(@input.eat_until_one_of(plain_run_ends))
-    at = @position()
-    match @next_in(quote) {
-      none => return value
-      some('&') => value.add(@read_reference(at))
-      some(c) => value.push_char(if is_white_space(c) { ' ' } else { c })
+    if @input.peek_byte() == '&' {
+      at = @position()
+      _ = @eat("&")
+      value.add(@read_reference(at))
+    } else {
+      c = @next_in(quote) else return value
+      value.push_char(if is_white_space(c) { ' ' } else { c })
     }
   }
 }
